@@ -1,0 +1,1 @@
+// Turns a boat's auction sales into owner and crew shares.
