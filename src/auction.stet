@@ -1,0 +1,89 @@
+// Works out what the catch brought at auction.
+
+import ./money { Amount, Money, max_amount }
+import ./problem { LotId, Problem }
+
+// A day, in any numbering that goes up by one each day.
+pub type Day = i32
+
+// A weight. In C, it's a number of grams.
+pub type Kilograms = Decimal(3)
+
+// One lot, as the auction sold it.
+pub data Lot { id: LotId, caught_on: Day, weight: Kilograms, price_per_kg: Money }
+
+// A change to a lot's weight, which is negative if the lot weighed less than it was sold as.
+pub data Correction { lot: LotId, change: Kilograms }
+
+// One lot after its corrections.
+pub data Sale { lot: LotId, caught_on: Day, weight: Kilograms, value: Amount }
+
+// Returns a sale for each lot, in the same order.
+pub fn price_lots(lots: [Lot], corrections: [Correction]) -> List<Sale> {
+  claim if succeeds { result.size == lots.size }
+  claim if succeeds {
+    every i, lot in lots { is_sale_of(result[i], lot, corrections) }
+  }
+
+  var ids = Set<LotId>()
+  for lot in lots {
+    if ids.has(lot.id) { fail Problem.duplicate_lot(lot.id) }
+    ids.add(lot.id)
+  }
+
+  if corrections.first_where(correction => not ids.has(correction.lot)) is some(stray) {
+    fail Problem.unknown_lot(stray.lot)
+  }
+
+  changes = grams_changed(corrections)
+  lots.map(lot => price_lot(lot, changes.get(lot.id) else 0))
+}
+
+// A lot is worth its corrected weight times its price, to the nearest cent, and half a cent goes
+// up.
+pub spec fn is_sale_of(sale: Sale, lot: Lot, corrections: [Correction]) -> Bool {
+  sale.lot == lot.id
+    and sale.caught_on == lot.caught_on
+    and sale.weight.units == lot.weight.units + net_change(corrections, lot.id)
+    and sale.value.units == (sale.weight.units * lot.price_per_kg.units + 500) / 1000
+}
+
+spec fn net_change(corrections: [Correction], lot: LotId) -> Int {
+  corrections.sum(correction => if correction.lot == lot { correction.change.units } else { 0 })
+}
+
+// Adds up each lot's corrections. The sums are wide so that their order can't matter.
+fn grams_changed(corrections: [Correction]) -> Map<LotId, i128> {
+  claim every lot: LotId { (result.get(lot) else 0) == net_change(corrections, lot) }
+
+  var changes = Map<LotId, i128>()
+  for correction in corrections {
+    changes.get_or_insert(correction.lot, 0) += correction.change.units
+  }
+
+  changes
+}
+
+fn price_lot(lot: Lot, change_in_grams: i128) -> Sale {
+  if lot.price_per_kg < 0 { fail Problem.negative_price(lot.id) }
+
+  grams = lot.weight.units + change_in_grams
+  if lot.weight < 0 or grams < 0 { fail Problem.negative_weight(lot.id) }
+
+  weight = Kilograms.units(Int.of(grams) else fail Problem.too_large)
+  value = lot.price_per_kg.mul(weight, :half_up) else fail Problem.too_large
+  if value > max_amount { fail Problem.too_large }
+  Sale { lot: lot.id, caught_on: lot.caught_on, weight, value }
+}
+
+pub fn total_value(sales: [Sale]) -> Amount {
+  claim fails == (sales.sum(sale => sale.value) > max_amount)
+  claim if succeeds { result == sales.sum(sale => sale.value) }
+
+  var total: Amount = 0
+  for sale in sales {
+    total = Amount.of(total + sale.value) else fail Problem.too_large
+  }
+
+  total
+}

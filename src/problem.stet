@@ -1,0 +1,24 @@
+// The reasons why a trip can't be settled.
+
+// The office's own number for a lot.
+pub type LotId = distinct Int
+
+// A mistake in the figures. Where a case holds a number, it says which entry is at fault.
+pub type Problem =
+  | duplicate_lot(LotId)
+  | negative_price(LotId)
+  | negative_weight(LotId)
+  | unknown_lot(LotId)
+  | too_large
+
+pub Problem is Shown {
+  fn text(self) -> Text {
+    match self {
+      :duplicate_lot(lot) => "lot {lot} is listed twice"
+      :negative_price(lot) => "lot {lot} has a negative price"
+      :negative_weight(lot) => "lot {lot} has a negative weight, before or after its corrections"
+      :unknown_lot(lot) => "a correction names lot {lot}, which wasn't sold"
+      :too_large => "a weight or a total is too large to count"
+    }
+  }
+}
