@@ -3,12 +3,18 @@
 // The office's own number for a lot.
 pub type LotId = distinct Int
 
+// The office's own number for a kind of expense, such as fuel or food.
+pub type Category = distinct Int
+
 // A mistake in the figures. Where a case holds a number, it says which entry is at fault.
 pub type Problem =
   | duplicate_lot(LotId)
   | negative_price(LotId)
   | negative_weight(LotId)
   | unknown_lot(LotId)
+  | duplicate_category(Category)
+  | unassigned_category(Category)
+  | negative_expense(Category)
   | too_large
 
 pub Problem is Shown {
@@ -18,6 +24,9 @@ pub Problem is Shown {
       :negative_price(lot) => "lot {lot} has a negative price"
       :negative_weight(lot) => "lot {lot} has a negative weight, before or after its corrections"
       :unknown_lot(lot) => "a correction names lot {lot}, which wasn't sold"
+      :duplicate_category(category) => "the agreement lists category {category} twice"
+      :unassigned_category(category) => "the agreement doesn't say who pays category {category}"
+      :negative_expense(category) => "an expense in category {category} is negative"
       :too_large => "a weight or a total is too large to count"
     }
   }

@@ -1,0 +1,75 @@
+// Puts each expense on the side of the split that the agreement gives it.
+
+import ./money { Amount, Money }
+import ./problem { Category, Problem }
+
+// Who bears an expense.
+pub type Side =
+  // It comes off the sales before they're divided.
+  | common
+  // It comes off the crew's part.
+  | crew
+  // It comes off the owner's part.
+  | owner
+
+// One line of an agreement, which says who pays for a kind of expense.
+pub data CostRule { category: Category, side: Side }
+
+pub data Expense { category: Category, amount: Money }
+
+// A trip's expenses, added up for each side.
+pub data Costs { common: Amount, crew: Amount, owner: Amount }
+
+// What the expenses that the rules assign to one side come to.
+pub spec fn assigned_to(side: Side, expenses: [Expense], rules: [CostRule]) -> Int {
+  expenses.sum(expense => {
+    if rules.has(CostRule { category: expense.category, side }) { expense.amount.units } else { 0 }
+  })
+}
+
+pub fn total_costs(expenses: [Expense], rules: [CostRule]) -> Costs {
+  claim if succeeds {
+    result.common.units == assigned_to(:common, expenses, rules)
+      and result.crew.units == assigned_to(:crew, expenses, rules)
+      and result.owner.units == assigned_to(:owner, expenses, rules)
+  }
+
+  // No expense is dropped or counted twice.
+  claim if succeeds {
+    result.common + result.crew + result.owner == expenses.sum(expense => expense.amount)
+  }
+
+  sides = sides_by_category(rules)
+  var costs = Costs { common: 0, crew: 0, owner: 0 }
+  for expense in expenses {
+    // Guessing a side could charge the crew for something that the owner should pay.
+    side = sides.get(expense.category) else fail Problem.unassigned_category(expense.category)
+    if expense.amount < 0 { fail Problem.negative_expense(expense.category) }
+
+    match side {
+      :common => costs.common = add(costs.common, expense.amount)
+      :crew => costs.crew = add(costs.crew, expense.amount)
+      :owner => costs.owner = add(costs.owner, expense.amount)
+    }
+  }
+
+  costs
+}
+
+fn sides_by_category(rules: [CostRule]) -> Map<Category, Side> {
+  claim if succeeds {
+    every rule: CostRule { rules.has(rule) == (result.get(rule.category) == rule.side) }
+  }
+
+  var sides = Map<Category, Side>()
+  for rule in rules {
+    if sides.has(rule.category) { fail Problem.duplicate_category(rule.category) }
+    sides[rule.category] = rule.side
+  }
+
+  sides
+}
+
+fn add(total: Amount, amount: Money) -> Amount {
+  Amount.of(amount.checked_add(total) else fail Problem.too_large) else fail Problem.too_large
+}

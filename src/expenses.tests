@@ -1,0 +1,35 @@
+import ./money { max_amount }
+
+const fuel = Category(1)
+const food = Category(2)
+const repairs = Category(3)
+
+const rules: List<CostRule> = [
+  CostRule { category: fuel, side: :common },
+  CostRule { category: food, side: :crew },
+  CostRule { category: repairs, side: :owner },
+]
+
+fn bill(category: Category, amount: Money) -> Expense { Expense { category, amount } }
+
+test "each expense goes to the side that the agreement names" {
+  expenses = [bill(fuel, 900), bill(repairs, 40.50), bill(food, 120), bill(fuel, 0.25)]
+  expect total_costs(expenses, rules) == Costs { common: 900.25, crew: 120, owner: 40.50 }
+  expect total_costs([], []) == Costs { common: 0, crew: 0, owner: 0 }
+}
+
+test "an expense with no side, or with two, is refused" {
+  expect total_costs([bill(Category(9), 1)], rules) fails :unassigned_category(Category(9))
+
+  both = rules + [CostRule { category: repairs, side: :crew }]
+  expect total_costs([], both) fails :duplicate_category(repairs)
+}
+
+test "an amount that's out of range is refused" {
+  expect total_costs([bill(food, 5), bill(food, -0.01)], rules) fails :negative_expense(food)
+  expect total_costs([bill(fuel, max_amount)], rules).common == max_amount
+  expect total_costs([bill(fuel, max_amount), bill(fuel, 0.01)], rules) fails :too_large
+
+  largest = Money.units(Int.max_value())
+  expect total_costs([bill(fuel, 1), bill(fuel, largest)], rules) fails :too_large
+}
