@@ -6,6 +6,9 @@ pub type LotId = distinct Int
 // The office's own number for a kind of expense, such as fuel or food.
 pub type Category = distinct Int
 
+// The office's own number for a crew member.
+pub type MemberId = distinct Int
+
 // A mistake in the figures. Where a case holds a number, it says which entry is at fault.
 pub type Problem =
   | duplicate_lot(LotId)
@@ -15,6 +18,10 @@ pub type Problem =
   | duplicate_category(Category)
   | unassigned_category(Category)
   | negative_expense(Category)
+  | duplicate_member(MemberId)
+  | negative_shares(MemberId)
+  | bad_stints(MemberId)
+  | nobody_aboard(LotId)
   | too_large
 
 pub Problem is Shown {
@@ -27,6 +34,10 @@ pub Problem is Shown {
       :duplicate_category(category) => "the agreement lists category {category} twice"
       :unassigned_category(category) => "the agreement doesn't say who pays category {category}"
       :negative_expense(category) => "an expense in category {category} is negative"
+      :duplicate_member(member) => "crew member {member} is listed twice"
+      :negative_shares(member) => "crew member {member} has a negative number of shares"
+      :bad_stints(member) => "crew member {member} has days aboard that overlap or run backward"
+      :nobody_aboard(lot) => "nobody with a share was aboard when lot {lot} was caught"
       :too_large => "a weight or a total is too large to count"
     }
   }

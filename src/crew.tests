@@ -1,0 +1,32 @@
+import ./problem { LotId }
+
+fn hand(id: Int, shares: Int, days: [(Day, Day)]) -> Member {
+  Member { id: MemberId(id), shares, stints: days.map(((first, last)) => Stint { first, last }) }
+}
+
+test "someone is aboard on the first and last day of each stint, and not between stints" {
+  member = hand(1, 100, [(7, 7), (2, 4)])
+  days: List<Day> = [1, 2, 3, 4, 5, 6, 7, 8]
+  expect days.filter(day => member.was_aboard(day)) == [2, 3, 4, 7]
+}
+
+test "stints may touch and come in any order" {
+  check_crew([hand(1, 100, [(5, 9), (1, 4)]), hand(2, 0, [])], [])
+}
+
+test "a mistake names its crew member" {
+  ann = MemberId(1)
+  expect check_crew([hand(1, 1, []), hand(1, 2, [])], []) fails :duplicate_member(ann)
+  expect check_crew([hand(1, -1, [])], []) fails :negative_shares(ann)
+  expect check_crew([hand(1, 1, [(2, 1)])], []) fails :bad_stints(ann)
+  expect check_crew([hand(1, 1, [(4, 6), (9, 9), (1, 4)])], []) fails :bad_stints(ann)
+}
+
+test "a lot needs someone with a share aboard" {
+  sales = [Sale { lot: LotId(8), caught_on: 3, weight: 1, value: 1 }]
+  check_crew([hand(1, 1, [(3, 3)])], sales)
+  expect check_crew([], sales) fails :nobody_aboard(LotId(8))
+  expect check_crew([hand(1, 1, [(1, 2)]), hand(2, 0, [(1, 3)])], sales) fails :nobody_aboard(
+    LotId(8)
+  )
+}
