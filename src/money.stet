@@ -8,3 +8,17 @@ pub const max_amount: Money = 10_000_000_000_000_000
 
 // Money that has been checked.
 pub type Amount = Money where 0 <= it <= max_amount
+
+// A percentage. In C, 4250 means 42.5%.
+pub type Percent = Decimal(2)
+
+// A percentage that has been checked.
+pub type Portion = Percent where 0 <= it <= 100
+
+// Takes a percentage of an amount, and rounds it down to a cent.
+pub fn portion_of(amount: Amount, portion: Portion) -> Amount {
+  claim result.units == amount.units * portion.units / 10_000
+  claim result <= amount
+
+  Money.units(Int(i128(amount.units) * portion.units / 10_000))
+}

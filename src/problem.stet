@@ -22,6 +22,7 @@ pub type Problem =
   | negative_shares(MemberId)
   | bad_stints(MemberId)
   | nobody_aboard(LotId)
+  | bad_percent
   | too_large
 
 pub Problem is Shown {
@@ -38,6 +39,7 @@ pub Problem is Shown {
       :negative_shares(member) => "crew member {member} has a negative number of shares"
       :bad_stints(member) => "crew member {member} has days aboard that overlap or run backward"
       :nobody_aboard(lot) => "nobody with a share was aboard when lot {lot} was caught"
+      :bad_percent => "a percentage in the agreement isn't between 0 and 100"
       :too_large => "a weight or a total is too large to count"
     }
   }

@@ -1,0 +1,75 @@
+import ./src/auction { Day }
+import ./src/crew { Stint }
+import ./src/problem { Category, LotId }
+
+const fuel = Category(1)
+const food = Category(2)
+const repairs = Category(3)
+
+const usual = Agreement {
+  owner_percent: 40,
+  cost_rules: [
+    CostRule { category: fuel, side: :common },
+    CostRule { category: food, side: :crew },
+    CostRule { category: repairs, side: :owner },
+  ],
+}
+
+fn hand(id: Int, shares: Int, first: Day, last: Day) -> Member {
+  Member { id: MemberId(id), shares, stints: [Stint { first, last }] }
+}
+
+// A trip of four days, with a lot of the given value on each of the first few. The first of the
+// crew has two shares, and the other two have one each.
+fn trip_of(daily_catch: [Money], bills: [(Category, Money)]) -> Trip {
+  Trip {
+    lots: List.filled_by(daily_catch.size, i => {
+      Lot { id: LotId(i), caught_on: Day(i + 1), weight: 1, price_per_kg: daily_catch[i] }
+    }),
+    corrections: [],
+    expenses: bills.map(((category, amount)) => Expense { category, amount }),
+    crew: [hand(1, 200, 1, 4), hand(2, 100, 1, 4), hand(3, 100, 1, 4)],
+  }
+}
+
+fn Settlement.payouts(self) -> List<Money> { @crew.map(slip => slip.payout) }
+
+test "each expense comes off its own side of the split" {
+  settled = settle(trip_of([6000, 6000], [(fuel, 2000), (food, 400), (repairs, 700)]), usual)
+  expect settled.sales == 12_000 and settled.expenses == 3100
+  expect settled.owner.share == 4000 and settled.owner.payout == 3300 and settled.owner.top_up == 0
+  expect settled.payouts() == [2800, 1400, 1400]
+}
+
+test "an owner's expense that's more than the sales leaves the crew's pay alone" {
+  settled = settle(trip_of([1000], [(repairs, 5000)]), usual)
+  expect settled.payouts() == [300, 150, 150]
+  expect settled.owner.payout == 0 and settled.owner.top_up == 4600
+}
+
+test "a late joiner shares only in the corrected catch of their own days" {
+  var trip = trip_of([3000, 3000, 1000, 500], [(fuel, 4000)])
+  trip.corrections = [Correction { lot: LotId(3), change: 1 }]
+  trip.crew[2] = hand(3, 100, 3, 4)
+  settled = settle(trip, usual)
+  expect settled.crew.map(slip => slip.catch_aboard) == [8000, 8000, 2000]
+  expect settled.payouts() == [1500, 750, 150]
+}
+
+test "the owner advances what the sales don't cover" {
+  settled = settle(trip_of([1000], [(fuel, 1500), (food, 200)]), usual)
+  expect settled.payouts() == [0, 0, 0]
+  expect settled.owner.advanced == 700 and settled.owner.top_up == 700
+}
+
+test "an odd cent goes to the crew and not the owner" {
+  settled = settle(trip_of([0.02], []), usual)
+  expect settled.owner.payout == 0 and settled.payouts() == [0.01, 0.01, 0]
+}
+
+test "the owner's part has to be between 0 and 100 percent" {
+  trip = trip_of([100], [])
+  expect settle(trip, Agreement { ..usual, owner_percent: 0 }).owner.payout == 0
+  expect settle(trip, Agreement { ..usual, owner_percent: 100 }).owner.payout == 100
+  expect settle(trip, Agreement { ..usual, owner_percent: each(-0.01, 100.01) }) fails :bad_percent
+}
