@@ -1,0 +1,116 @@
+// A small harbor office program. It settles a boat's trips and prints the slips.
+#include "crewshare.h"
+
+#include <inttypes.h>
+#include <stdio.h>
+
+// Lends an array to the library, which reads it in place.
+#define LIST(array) {.data = array, .size = sizeof array / sizeof *array}
+
+// The library knows categories and people by number, and the office keeps their names.
+enum { FUEL, ICE, FOOD, REPAIRS };
+enum { INGRID, TOMAS, MAREK };
+static const char *const names[] = {"Ingrid", "Tomas", "Marek"};
+
+static crewshare_CostRule cost_rules[] = {
+    {.category = FUEL, .side = crewshare_Side_common},
+    {.category = ICE, .side = crewshare_Side_common},
+    {.category = FOOD, .side = crewshare_Side_crew},
+    {.category = REPAIRS, .side = crewshare_Side_owner},
+};
+
+// Money is in cents, weights are in grams, and percentages are in hundredths.
+static const crewshare_Agreement agreement = {
+    .owner_percent = 4000,
+    .cost_rules = LIST(cost_rules),
+};
+
+// Prints one line of a slip. No amount in a settlement is negative.
+static void line(const char *label, int64_t cents) {
+  printf("    %-26s %7" PRId64 ".%02" PRId64 "\n", label, cents / 100, cents % 100);
+}
+
+static void line_if_any(const char *label, int64_t cents) {
+  if (cents != 0) line(label, cents);
+}
+
+static void print_account(const char *title, const crewshare_Account *account) {
+  printf("  %s\n", title);
+  line("income", account->income);
+  line_if_any("- expenses", account->expenses);
+  line_if_any("+ advanced by the owner", account->shortfall);
+  line("= left to divide", account->left);
+}
+
+static void print_owner_slip(const crewshare_OwnerSlip *slip) {
+  puts("  Owner");
+  line("share", slip->share);
+  line_if_any("- own expenses", slip->expenses);
+  line_if_any("- advanced", slip->advanced);
+  if (slip->top_up > 0) line("= to pay in", slip->top_up);
+  else line("= payout", slip->payout);
+}
+
+static void print_crew_slip(const crewshare_CrewSlip *slip) {
+  printf("  %s\n", names[slip->member]);
+  line("catch while aboard", slip->catch_aboard);
+  line("share", slip->share);
+  line("= payout", slip->payout);
+}
+
+// Returns false if the trip's figures have a mistake.
+static bool settle_and_print(const char *title, const crewshare_Trip *trip) {
+  crewshare_SettlementOrProblem result = crewshare_settle(trip, &agreement);
+  if (result.kind == crewshare_SettlementOrProblem_failed) {
+    crewshare_Text why = crewshare_explain(&result.failed);
+    fprintf(stderr, "%s: %.*s\n", title, (int)why.size, why.data);
+    crewshare_drop_Text(&why);
+    return false;
+  }
+
+  crewshare_Settlement *settled = &result.ok;
+  puts(title);
+  print_account("Common account", &settled->split.common);
+  print_account("Crew account", &settled->split.crew);
+  print_owner_slip(&settled->owner);
+  for (size_t i = 0; i < settled->crew.size; i++) print_crew_slip(&settled->crew.data[i]);
+
+  crewshare_drop_Settlement(settled);
+  return true;
+}
+
+static bool settle_good_trip(void) {
+  crewshare_Lot lots[] = {
+      {.id = 201, .caught_on = 11, .weight = 2500000, .price_per_kg = 360},
+      {.id = 202, .caught_on = 12, .weight = 1240000, .price_per_kg = 500},
+      {.id = 203, .caught_on = 14, .weight = 2000000, .price_per_kg = 250},
+  };
+  crewshare_Correction corrections[] = {{.lot = 202, .change = -40000}};
+  crewshare_Expense expenses[] = {
+      {.category = FUEL, .amount = 310000},
+      {.category = ICE, .amount = 30000},
+      {.category = FOOD, .amount = 45000},
+      {.category = REPAIRS, .amount = 125000},
+  };
+
+  // Marek joins on day 13, so he shares only in lot 203.
+  crewshare_Stint whole_trip[] = {{.first = 10, .last = 14}};
+  crewshare_Stint last_days[] = {{.first = 13, .last = 14}};
+  crewshare_Member crew[] = {
+      {.id = INGRID, .shares = 150, .stints = LIST(whole_trip)},
+      {.id = TOMAS, .shares = 100, .stints = LIST(whole_trip)},
+      {.id = MAREK, .shares = 50, .stints = LIST(last_days)},
+  };
+
+  crewshare_Trip trip = {
+      .lots = LIST(lots),
+      .corrections = LIST(corrections),
+      .expenses = LIST(expenses),
+      .crew = LIST(crew),
+  };
+  return settle_and_print("Days 10 to 14", &trip);
+}
+
+int main(void) {
+  return settle_good_trip() ? 0 : 1;
+}
