@@ -6,7 +6,7 @@ import ./src/expenses { CostRule, Expense, total_costs }
 import ./src/legs { catch_aboard, legs_of, share_out }
 import ./src/money { Amount, Money, Percent, Portion }
 import ./src/problem { MemberId, Problem }
-import ./src/split { Split, split_sales }
+import ./src/split { Charges, Loss, Split, split_sales }
 
 // The office's records of one trip.
 pub data Trip {
@@ -20,6 +20,9 @@ pub data Trip {
 pub data Agreement {
   // The owner's part of what's left after the common costs. The crew gets the rest.
   owner_percent: Percent,
+  // The most that earlier losses may take of what an account has left after its expenses. With
+  // 100 they're recovered as soon as possible, and with 0 never.
+  recovery_percent: Percent,
   // Who pays for each category of expense.
   cost_rules: List<CostRule>,
 }
@@ -44,6 +47,8 @@ pub data OwnerSlip {
   payout: Money,
   // What the owner has to pay in.
   top_up: Money,
+  // Earlier losses that this trip repays. Pay this to the owner too, as it isn't in `payout`.
+  recovered: Money,
 }
 
 pub data Settlement {
@@ -57,20 +62,27 @@ pub data Settlement {
   owner: OwnerSlip,
   // A slip for each crew member, in the order given.
   crew: List<CrewSlip>,
+  // Keep this, and pass it in with the boat's next trip.
+  carried: Loss,
 }
 
-// Works out everyone's slip for one trip.
-export fn settle(trip: Trip, agreement: Agreement) -> Settlement fails Problem {
+// Works out everyone's slip for one trip. `brought` is the loss that the boat's last settlement
+// carried, or zeros if there wasn't one.
+export fn settle(trip: Trip, agreement: Agreement, brought: Loss) -> Settlement fails Problem {
   owner_portion = portion(agreement.owner_percent)
+  recovery_portion = portion(agreement.recovery_percent)
   lots = price_lots(trip.lots, trip.corrections)
   sales = total_value(lots)
   costs = total_costs(trip.expenses, agreement.cost_rules)
   check_crew(trip.crew, lots)
+  common_charges = Charges(costs.common, brought.common)
+  crew_charges = Charges(costs.crew, brought.crew)
 
-  split = split_sales(sales, costs.common, costs.crew, owner_portion)
+  split = split_sales(sales, common_charges, crew_charges, owner_portion, recovery_portion)
   crew = crew_slips(trip.crew, lots, split.crew.left)
   owner = owner_slip(split, costs.owner)
-  Settlement { lots, sales, expenses: costs.common + costs.crew + costs.owner, split, owner, crew }
+  expenses = costs.common + costs.crew + costs.owner
+  Settlement { lots, sales, expenses, split, owner, crew, carried: split.loss_after(brought) }
 }
 
 // Says what's wrong, in English.
@@ -105,5 +117,6 @@ fn owner_slip(split: Split, expenses: Amount) -> OwnerSlip {
     advanced,
     payout: max(balance, 0),
     top_up: max(-balance, 0),
+    recovered: split.common.recovered + split.crew.recovered,
   }
 }

@@ -1,5 +1,6 @@
 import ./src/auction { Day }
 import ./src/crew { Stint }
+import ./src/money { max_amount }
 import ./src/problem { Category, LotId }
 
 const fuel = Category(1)
@@ -8,12 +9,15 @@ const repairs = Category(3)
 
 const usual = Agreement {
   owner_percent: 40,
+  recovery_percent: 100,
   cost_rules: [
     CostRule { category: fuel, side: :common },
     CostRule { category: food, side: :crew },
     CostRule { category: repairs, side: :owner },
   ],
 }
+
+const no_loss = Loss { common: 0, crew: 0 }
 
 fn hand(id: Int, shares: Int, first: Day, last: Day) -> Member {
   Member { id: MemberId(id), shares, stints: [Stint { first, last }] }
@@ -35,14 +39,15 @@ fn trip_of(daily_catch: [Money], bills: [(Category, Money)]) -> Trip {
 fn Settlement.payouts(self) -> List<Money> { @crew.map(slip => slip.payout) }
 
 test "each expense comes off its own side of the split" {
-  settled = settle(trip_of([6000, 6000], [(fuel, 2000), (food, 400), (repairs, 700)]), usual)
+  settled =
+    settle(trip_of([6000, 6000], [(fuel, 2000), (food, 400), (repairs, 700)]), usual, no_loss)
   expect settled.sales == 12_000 and settled.expenses == 3100
   expect settled.owner.share == 4000 and settled.owner.payout == 3300 and settled.owner.top_up == 0
   expect settled.payouts() == [2800, 1400, 1400]
 }
 
 test "an owner's expense that's more than the sales leaves the crew's pay alone" {
-  settled = settle(trip_of([1000], [(repairs, 5000)]), usual)
+  settled = settle(trip_of([1000], [(repairs, 5000)]), usual, no_loss)
   expect settled.payouts() == [300, 150, 150]
   expect settled.owner.payout == 0 and settled.owner.top_up == 4600
 }
@@ -51,25 +56,65 @@ test "a late joiner shares only in the corrected catch of their own days" {
   var trip = trip_of([3000, 3000, 1000, 500], [(fuel, 4000)])
   trip.corrections = [Correction { lot: LotId(3), change: 1 }]
   trip.crew[2] = hand(3, 100, 3, 4)
-  settled = settle(trip, usual)
+  settled = settle(trip, usual, no_loss)
   expect settled.crew.map(slip => slip.catch_aboard) == [8000, 8000, 2000]
   expect settled.payouts() == [1500, 750, 150]
 }
 
 test "the owner advances what the sales don't cover" {
-  settled = settle(trip_of([1000], [(fuel, 1500), (food, 200)]), usual)
+  settled = settle(trip_of([1000], [(fuel, 1500), (food, 200)]), usual, no_loss)
   expect settled.payouts() == [0, 0, 0]
   expect settled.owner.advanced == 700 and settled.owner.top_up == 700
 }
 
 test "an odd cent goes to the crew and not the owner" {
-  settled = settle(trip_of([0.02], []), usual)
+  settled = settle(trip_of([0.02], []), usual, no_loss)
   expect settled.owner.payout == 0 and settled.payouts() == [0.01, 0.01, 0]
 }
 
 test "the owner's part has to be between 0 and 100 percent" {
   trip = trip_of([100], [])
-  expect settle(trip, Agreement { ..usual, owner_percent: 0 }).owner.payout == 0
-  expect settle(trip, Agreement { ..usual, owner_percent: 100 }).owner.payout == 100
-  expect settle(trip, Agreement { ..usual, owner_percent: each(-0.01, 100.01) }) fails :bad_percent
+  expect settle(trip, Agreement { ..usual, owner_percent: 0 }, no_loss).owner.payout == 0
+  expect settle(trip, Agreement { ..usual, owner_percent: 100 }, no_loss).owner.payout == 100
+  expect settle(
+    trip,
+    Agreement { ..usual, owner_percent: each(-0.01, 100.01) },
+    no_loss,
+  ) fails :bad_percent
+}
+
+test "a poor trip's loss is carried, but not the owner's own expenses" {
+  poor = trip_of([1000], [(fuel, 1500), (food, 200), (repairs, 900)])
+  settled = settle(poor, usual, Loss { common: 10, crew: 1 })
+  expect settled.carried == Loss { common: 510, crew: 201 }
+  expect settled.owner.top_up == 1600 and settled.owner.recovered == 0
+}
+
+test "each loss is recovered from its own side, and only once" {
+  good = trip_of([10_500], [])
+  first = settle(good, usual, Loss { common: 500, crew: 200 })
+  expect first.owner.recovered == 700 and first.owner.payout == 4000
+  expect first.payouts() == [2900, 1450, 1450] and first.carried == no_loss
+  expect settle(good, usual, first.carried).owner.recovered == 0
+}
+
+test "the agreement limits how much of a trip goes to old losses" {
+  gentle = Agreement { ..usual, recovery_percent: 25 }
+  settled = settle(trip_of([5000], [(fuel, 1000)]), gentle, Loss { common: 9000, crew: 9000 })
+  expect settled.carried == Loss { common: 8000, crew: 8550 }
+  expect settled.payouts() == [675, 337.50, 337.50]
+}
+
+test "the owner's share goes toward the crew's expenses before the owner has to pay in" {
+  settled = settle(trip_of([1000], [(food, 700)]), usual, no_loss)
+  expect settled.owner.payout == 300 and settled.owner.top_up == 0
+  expect settled.carried == Loss { common: 0, crew: 100 }
+}
+
+test "a loss or a recovery that's out of range is refused" {
+  trip = trip_of([100], [])
+  expect settle(trip, usual, Loss { common: -0.01, crew: 0 }) fails :negative_loss
+  expect settle(trip, usual, Loss { common: 0, crew: -0.01 }) fails :negative_loss
+  expect settle(trip, usual, Loss { common: 0, crew: max_amount + 0.01 }) fails :too_large
+  expect settle(trip, Agreement { ..usual, recovery_percent: 101 }, no_loss) fails :bad_percent
 }

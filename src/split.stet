@@ -1,7 +1,12 @@
 // Divides a trip's sales between the owner and the crew as a whole. The owner's expenses are never
-// passed to this module, so they can't change what the crew gets.
+// passed to this module, so they can't change what the crew gets, now or through a carried loss.
 
-import ./money { Amount, Portion, portion_of }
+import ./money { Amount, Money, Portion, portion_of }
+import ./problem { Problem }
+
+// What the owner has advanced on poor trips, and not yet had back. There are two balances so that
+// each is recovered from the side whose expenses it paid.
+pub data Loss { common: Money, crew: Money }
 
 // What happened to a sum of money that had expenses to pay.
 pub data Account {
@@ -10,31 +15,53 @@ pub data Account {
   expenses: Amount,
   // What the owner had to advance, because the income didn't cover the expenses.
   shortfall: Amount,
+  // What went back to the owner, for the losses of earlier trips.
+  recovered: Amount,
   // What's left to divide.
   left: Amount,
 }
 
 pub data Split {
-  // The sales, less the common expenses.
+  // The sales, less the common expenses and loss.
   common: Account,
   // The owner's part of what `common` left.
   owner_share: Amount,
-  // The crew's part of what `common` left, less the crew's expenses.
+  // The crew's part of what `common` left, less the crew's expenses and loss.
   crew: Account,
+}
+
+// What one account has to pay: this trip's expenses, and then the loss from earlier trips.
+pub data Charges { expenses: Amount, loss: Amount }
+
+pub fn Charges.new(expenses: Amount, loss: Money) -> Charges {
+  if loss < 0 { fail Problem.negative_loss }
+  Charges { expenses, loss: Amount.of(loss) else fail Problem.too_large }
 }
 
 pub fn split_sales(
   sales: Amount,
-  common_expenses: Amount,
-  crew_expenses: Amount,
+  common_charges: Charges,
+  crew_charges: Charges,
   owner_portion: Portion,
+  recovery_portion: Portion,
 ) -> Split {
-  common = pay_from(sales, common_expenses)
+  common = pay_from(sales, common_charges, recovery_portion)
   owner_share = portion_of(common.left, owner_portion)
-  Split { common, owner_share, crew: pay_from(common.left - owner_share, crew_expenses) }
+  crew = pay_from(common.left - owner_share, crew_charges, recovery_portion)
+  Split { common, owner_share, crew }
 }
 
-fn pay_from(income: Amount, expenses: Amount) -> Account {
-  shortfall = max(expenses - income, 0)
-  Account { income, expenses, shortfall, left: income + shortfall - expenses }
+fn pay_from(income: Amount, charges: Charges, recovery_portion: Portion) -> Account {
+  shortfall = max(charges.expenses - income, 0)
+  surplus = max(income - charges.expenses, 0)
+  recovered = min(charges.loss, portion_of(surplus, recovery_portion))
+  Account { income, expenses: charges.expenses, shortfall, recovered, left: surplus - recovered }
+}
+
+// The loss to carry to the next trip, given the one that was brought to this.
+pub fn Split.loss_after(self, brought: Loss) -> Loss {
+  Loss {
+    common: brought.common - @common.recovered + @common.shortfall,
+    crew: brought.crew - @crew.recovered + @crew.shortfall,
+  }
 }

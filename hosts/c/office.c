@@ -22,6 +22,7 @@ static crewshare_CostRule cost_rules[] = {
 // Money is in cents, weights are in grams, and percentages are in hundredths.
 static const crewshare_Agreement agreement = {
     .owner_percent = 4000,
+    .recovery_percent = 5000,
     .cost_rules = LIST(cost_rules),
 };
 
@@ -39,6 +40,7 @@ static void print_account(const char *title, const crewshare_Account *account) {
   line("income", account->income);
   line_if_any("- expenses", account->expenses);
   line_if_any("+ advanced by the owner", account->shortfall);
+  line_if_any("- earlier losses", account->recovered);
   line("= left to divide", account->left);
 }
 
@@ -49,6 +51,7 @@ static void print_owner_slip(const crewshare_OwnerSlip *slip) {
   line_if_any("- advanced", slip->advanced);
   if (slip->top_up > 0) line("= to pay in", slip->top_up);
   else line("= payout", slip->payout);
+  line_if_any("earlier losses repaid", slip->recovered);
 }
 
 static void print_crew_slip(const crewshare_CrewSlip *slip) {
@@ -58,9 +61,9 @@ static void print_crew_slip(const crewshare_CrewSlip *slip) {
   line("= payout", slip->payout);
 }
 
-// Returns false if the trip's figures have a mistake.
-static bool settle_and_print(const char *title, const crewshare_Trip *trip) {
-  crewshare_SettlementOrProblem result = crewshare_settle(trip, &agreement);
+// Updates the boat's loss, or returns false if the trip's figures have a mistake.
+static bool settle_and_print(const char *title, const crewshare_Trip *trip, crewshare_Loss *loss) {
+  crewshare_SettlementOrProblem result = crewshare_settle(trip, &agreement, loss);
   if (result.kind == crewshare_SettlementOrProblem_failed) {
     crewshare_Text why = crewshare_explain(&result.failed);
     fprintf(stderr, "%s: %.*s\n", title, (int)why.size, why.data);
@@ -74,12 +77,33 @@ static bool settle_and_print(const char *title, const crewshare_Trip *trip) {
   print_account("Crew account", &settled->split.crew);
   print_owner_slip(&settled->owner);
   for (size_t i = 0; i < settled->crew.size; i++) print_crew_slip(&settled->crew.data[i]);
+  puts("  Loss carried");
+  line("common", settled->carried.common);
+  line("crew", settled->carried.crew);
 
+  *loss = settled->carried;
   crewshare_drop_Settlement(settled);
   return true;
 }
 
-static bool settle_good_trip(void) {
+static bool settle_poor_trip(crewshare_Loss *loss) {
+  crewshare_Lot lots[] = {{.id = 101, .caught_on = 2, .weight = 400000, .price_per_kg = 350}};
+  crewshare_Expense expenses[] = {
+      {.category = FUEL, .amount = 200000},
+      {.category = FOOD, .amount = 15000},
+  };
+
+  crewshare_Stint whole_trip[] = {{.first = 1, .last = 3}};
+  crewshare_Member crew[] = {
+      {.id = INGRID, .shares = 150, .stints = LIST(whole_trip)},
+      {.id = TOMAS, .shares = 100, .stints = LIST(whole_trip)},
+  };
+
+  crewshare_Trip trip = {.lots = LIST(lots), .expenses = LIST(expenses), .crew = LIST(crew)};
+  return settle_and_print("Days 1 to 3", &trip, loss);
+}
+
+static bool settle_good_trip(crewshare_Loss *loss) {
   crewshare_Lot lots[] = {
       {.id = 201, .caught_on = 11, .weight = 2500000, .price_per_kg = 360},
       {.id = 202, .caught_on = 12, .weight = 1240000, .price_per_kg = 500},
@@ -108,9 +132,10 @@ static bool settle_good_trip(void) {
       .expenses = LIST(expenses),
       .crew = LIST(crew),
   };
-  return settle_and_print("Days 10 to 14", &trip);
+  return settle_and_print("Days 10 to 14", &trip, loss);
 }
 
 int main(void) {
-  return settle_good_trip() ? 0 : 1;
+  crewshare_Loss loss = {0};
+  return settle_poor_trip(&loss) && settle_good_trip(&loss) ? 0 : 1;
 }

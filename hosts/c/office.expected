@@ -1,25 +1,57 @@
+Days 1 to 3
+  Common account
+    income                        1400.00
+    - expenses                    2000.00
+    + advanced by the owner        600.00
+    = left to divide                 0.00
+  Crew account
+    income                           0.00
+    - expenses                     150.00
+    + advanced by the owner        150.00
+    = left to divide                 0.00
+  Owner
+    share                            0.00
+    - advanced                     750.00
+    = to pay in                    750.00
+  Ingrid
+    catch while aboard            1400.00
+    share                            0.00
+    = payout                         0.00
+  Tomas
+    catch while aboard            1400.00
+    share                            0.00
+    = payout                         0.00
+  Loss carried
+    common                         600.00
+    crew                           150.00
 Days 10 to 14
   Common account
     income                       20000.00
     - expenses                    3400.00
-    = left to divide             16600.00
+    - earlier losses               600.00
+    = left to divide             16000.00
   Crew account
-    income                        9960.00
+    income                        9600.00
     - expenses                     450.00
-    = left to divide              9510.00
+    - earlier losses               150.00
+    = left to divide              9000.00
   Owner
-    share                         6640.00
+    share                         6400.00
     - own expenses                1250.00
-    = payout                      5390.00
+    = payout                      5150.00
+    earlier losses repaid          750.00
   Ingrid
     catch while aboard           20000.00
-    share                         5468.25
-    = payout                      5468.25
+    share                         5175.00
+    = payout                      5175.00
   Tomas
     catch while aboard           20000.00
-    share                         3645.50
-    = payout                      3645.50
+    share                         3450.00
+    = payout                      3450.00
   Marek
     catch while aboard            5000.00
-    share                          396.25
-    = payout                       396.25
+    share                          375.00
+    = payout                       375.00
+  Loss carried
+    common                           0.00
+    crew                             0.00
