@@ -4,7 +4,7 @@ import ./src/auction { Correction, Lot, Sale, price_lots, total_value }
 import ./src/crew { Member, check_crew }
 import ./src/expenses { CostRule, Expense, total_costs }
 import ./src/legs { catch_aboard, legs_of, share_out }
-import ./src/money { Amount, Money, Percent, Portion }
+import ./src/money { Amount, Money, Percent, Portion, add_to }
 import ./src/problem { MemberId, Problem }
 import ./src/split { Charges, Loss, Split, split_sales }
 
@@ -29,10 +29,13 @@ pub data Agreement {
 
 pub data CrewSlip {
   member: MemberId,
+  days_aboard: Int,
   // What the lots that were caught while they were aboard sold for.
   catch_aboard: Money,
   // Their part of what the crew's account left.
   share: Money,
+  // What the owner adds to bring them up to their minimum.
+  guarantee: Money,
   // What to pay them.
   payout: Money,
 }
@@ -41,6 +44,8 @@ pub data CrewSlip {
 pub data OwnerSlip {
   share: Money,
   expenses: Money,
+  // What it took to bring the crew up to their minimums.
+  guarantees: Money,
   // The common and crew expenses that the sales didn't cover.
   advanced: Money,
   // What to pay the owner.
@@ -80,7 +85,7 @@ export fn settle(trip: Trip, agreement: Agreement, brought: Loss) -> Settlement 
 
   split = split_sales(sales, common_charges, crew_charges, owner_portion, recovery_portion)
   crew = crew_slips(trip.crew, lots, split.crew.left)
-  owner = owner_slip(split, costs.owner)
+  owner = owner_slip(split, costs.owner, crew)
   expenses = costs.common + costs.crew + costs.owner
   Settlement { lots, sales, expenses, split, owner, crew, carried: split.loss_after(brought) }
 }
@@ -97,23 +102,30 @@ fn crew_slips(crew: [Member], sales: [Sale], pool: Amount) -> List<CrewSlip> {
   var slips = List<CrewSlip>()
   for i, member in crew {
     share = shares[i]
+    guarantee = max(member.minimum() - share, 0)
     slips.push(CrewSlip {
       member: member.id,
+      days_aboard: member.days_aboard(),
       catch_aboard: catch_aboard(legs, i),
       share,
-      payout: share,
+      guarantee,
+      payout: share + guarantee,
     })
   }
 
   slips
 }
 
-fn owner_slip(split: Split, expenses: Amount) -> OwnerSlip {
+fn owner_slip(split: Split, expenses: Amount, crew: [CrewSlip]) -> OwnerSlip {
+  var guarantees: Amount = 0
+  for slip in crew { guarantees = add_to(guarantees, slip.guarantee) }
+
   advanced = split.common.shortfall + split.crew.shortfall
-  balance = split.owner_share - expenses - advanced
+  balance = split.owner_share - expenses - guarantees - advanced
   OwnerSlip {
     share: split.owner_share,
     expenses,
+    guarantees,
     advanced,
     payout: max(balance, 0),
     top_up: max(-balance, 0),

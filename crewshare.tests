@@ -20,7 +20,7 @@ const usual = Agreement {
 const no_loss = Loss { common: 0, crew: 0 }
 
 fn hand(id: Int, shares: Int, first: Day, last: Day) -> Member {
-  Member { id: MemberId(id), shares, stints: [Stint { first, last }] }
+  Member { id: MemberId(id), shares, daily_minimum: 0, stints: [Stint { first, last }] }
 }
 
 // A trip of four days, with a lot of the given value on each of the first few. The first of the
@@ -117,4 +117,30 @@ test "a loss or a recovery that's out of range is refused" {
   expect settle(trip, usual, Loss { common: 0, crew: -0.01 }) fails :negative_loss
   expect settle(trip, usual, Loss { common: 0, crew: max_amount + 0.01 }) fails :too_large
   expect settle(trip, Agreement { ..usual, recovery_percent: 101 }, no_loss) fails :bad_percent
+}
+
+test "the owner makes a share up to the minimum for the days aboard" {
+  var trip = trip_of([2000], [])
+  trip.crew[0].daily_minimum = 100
+  trip.crew[1].daily_minimum = 100
+  trip.crew.push(Member { ..hand(4, 0, 3, 4), daily_minimum: 60 })
+  settled = settle(trip, usual, no_loss)
+  expect settled.crew.map(slip => slip.days_aboard) == [4, 4, 4, 2]
+  expect settled.crew.map(slip => slip.guarantee) == [0, 100, 0, 120]
+  expect settled.payouts() == [600, 400, 300, 120]
+  expect settled.owner.guarantees == 220 and settled.owner.payout == 580
+}
+
+test "a minimum is paid even when nothing was caught, and isn't carried as a loss" {
+  var trip = trip_of([], [(fuel, 300)])
+  trip.crew[2].daily_minimum = 50
+  settled = settle(trip, usual, no_loss)
+  expect settled.payouts() == [0, 0, 200]
+  expect settled.owner.top_up == 500 and settled.carried == Loss { common: 300, crew: 0 }
+}
+
+test "guarantees that add up to too much are refused" {
+  var trip = trip_of([], [])
+  for edit member in trip.crew { member.daily_minimum = max_amount.div(8, :down) }
+  expect settle(trip, usual, no_loss) fails :too_large
 }

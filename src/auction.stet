@@ -1,6 +1,6 @@
 // Works out what the catch brought at auction.
 
-import ./money { Amount, Money, max_amount }
+import ./money { Amount, Money, add_to, max_amount }
 import ./problem { LotId, Problem }
 
 // A day, in any numbering that goes up by one each day.
@@ -81,9 +81,7 @@ pub fn total_value(sales: [Sale]) -> Amount {
   claim if succeeds { result == sales.sum(sale => sale.value) }
 
   var total: Amount = 0
-  for sale in sales {
-    total = Amount.of(total + sale.value) else fail Problem.too_large
-  }
+  for sale in sales { total = add_to(total, sale.value) }
 
   total
 }

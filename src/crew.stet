@@ -1,6 +1,7 @@
 // Who was aboard, and when.
 
 import ./auction { Day, Sale }
+import ./money { Amount, Money }
 import ./problem { MemberId, Problem }
 
 // An unbroken run of days aboard, which includes both its first and its last.
@@ -10,6 +11,8 @@ pub data Member {
   id: MemberId,
   // Only the ratios matter, so a full share may be 100 and a half share 50.
   shares: Int,
+  // The least that they're paid for each day aboard, taken over the whole trip. It may be 0.
+  daily_minimum: Money,
   // These may come in any order, but mustn't overlap.
   stints: List<Stint>,
 }
@@ -18,6 +21,32 @@ pub fn Member.was_aboard(self, day: Day) -> Bool {
   claim result == any stint in @stints { stint.first <= day and day <= stint.last }
 
   @stints.any(stint => stint.first <= day <= stint.last)
+}
+
+// Fails if a stint runs backward, or if two overlap, which would count a day twice.
+pub fn Member.days_aboard(self) -> Size {
+  claim if succeeds { result == @stints.sum(stint => stint.last - stint.first + 1) }
+
+  var days = 0, next_day = Int(Day.min_value())
+  for stint in @stints.sorted_by(stint => stint.first) {
+    if not next_day <= stint.first <= stint.last { fail Problem.bad_stints(@id) }
+    next_day = Int(stint.last) + 1
+    days += next_day - stint.first
+  }
+
+  days
+}
+
+// The least that they're paid for the trip.
+pub fn Member.minimum(self) -> Amount {
+  claim if succeeds {
+    result.units == @daily_minimum.units * @stints.sum(stint => stint.last - stint.first + 1)
+  }
+
+  if @daily_minimum < 0 { fail Problem.negative_minimum(@id) }
+
+  cents = @daily_minimum.units.checked_mul(@days_aboard()) else fail Problem.too_large
+  Amount.of(Money.units(cents)) else fail Problem.too_large
 }
 
 // Fails unless the crew list makes sense, and has someone to share each lot.
@@ -35,7 +64,7 @@ pub fn check_crew(crew: [Member], sales: [Sale]) {
     if ids.has(member.id) { fail Problem.duplicate_member(member.id) }
     ids.add(member.id)
     if member.shares < 0 { fail Problem.negative_shares(member.id) }
-    if not are_apart(member.stints) { fail Problem.bad_stints(member.id) }
+    _ = member.days_aboard()
   }
 
   // This is most likely a wrong date, and to carry on would give the crew's part to someone else.
@@ -46,14 +75,4 @@ pub fn check_crew(crew: [Member], sales: [Sale]) {
 
 pub fn has_sharer(crew: [Member], day: Day) -> Bool {
   crew.any(member => member.shares > 0 and member.was_aboard(day))
-}
-
-// Whether each stint runs forward, and no day is in two of them.
-fn are_apart(stints: [Stint]) -> Bool {
-  in_order = stints.sorted_by(stint => stint.first)
-  for i in 1..in_order.size {
-    if in_order[i].first <= in_order[i - 1].last { return false }
-  }
-
-  stints.all(stint => stint.first <= stint.last)
 }

@@ -1,7 +1,13 @@
+import ./money { max_amount }
 import ./problem { LotId }
 
 fn hand(id: Int, shares: Int, days: [(Day, Day)]) -> Member {
-  Member { id: MemberId(id), shares, stints: days.map(((first, last)) => Stint { first, last }) }
+  Member {
+    id: MemberId(id),
+    shares,
+    daily_minimum: 0,
+    stints: days.map(((first, last)) => Stint { first, last }),
+  }
 }
 
 test "someone is aboard on the first and last day of each stint, and not between stints" {
@@ -29,4 +35,18 @@ test "a lot needs someone with a share aboard" {
   expect check_crew([hand(1, 1, [(1, 2)]), hand(2, 0, [(1, 3)])], sales) fails :nobody_aboard(
     LotId(8)
   )
+}
+
+test "the minimum is for each day of each stint" {
+  member = Member { ..hand(1, 100, [(7, 7), (2, 4)]), daily_minimum: 80.50 }
+  expect member.days_aboard() == 4 and member.minimum() == 322
+  expect hand(1, 100, []).days_aboard() == 0
+  expect hand(1, 100, [(Day.min_value(), Day.max_value())]).days_aboard() == 1 << 32
+}
+
+test "a minimum that's out of range is refused" {
+  member = hand(1, 100, [(1, 10)])
+  expect Member { ..member, daily_minimum: -0.01 }.minimum() fails :negative_minimum(MemberId(1))
+  expect Member { ..member, daily_minimum: max_amount.div(5, :down) }.minimum() fails :too_large
+  expect Member { ..member, daily_minimum: max_amount }.minimum() fails :too_large
 }

@@ -1,6 +1,6 @@
 // Puts each expense on the side of the split that the agreement gives it.
 
-import ./money { Amount, Money }
+import ./money { Amount, Money, add_to }
 import ./problem { Category, Problem }
 
 // Who bears an expense.
@@ -47,9 +47,9 @@ pub fn total_costs(expenses: [Expense], rules: [CostRule]) -> Costs {
     if expense.amount < 0 { fail Problem.negative_expense(expense.category) }
 
     match side {
-      :common => costs.common = add(costs.common, expense.amount)
-      :crew => costs.crew = add(costs.crew, expense.amount)
-      :owner => costs.owner = add(costs.owner, expense.amount)
+      :common => costs.common = add_to(costs.common, expense.amount)
+      :crew => costs.crew = add_to(costs.crew, expense.amount)
+      :owner => costs.owner = add_to(costs.owner, expense.amount)
     }
   }
 
@@ -68,8 +68,4 @@ fn sides_by_category(rules: [CostRule]) -> Map<Category, Side> {
   }
 
   sides
-}
-
-fn add(total: Amount, amount: Money) -> Amount {
-  Amount.of(amount.checked_add(total) else fail Problem.too_large) else fail Problem.too_large
 }

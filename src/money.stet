@@ -1,5 +1,7 @@
 // Exact amounts of money.
 
+import ./problem { Problem }
+
 // An amount in any currency that has cents. In C, 150 means 1.50.
 pub type Money = Decimal(2)
 
@@ -8,6 +10,11 @@ pub const max_amount: Money = 10_000_000_000_000_000
 
 // Money that has been checked.
 pub type Amount = Money where 0 <= it <= max_amount
+
+// Adds to a running total, and fails if that would leave its range.
+pub fn add_to(total: Amount, amount: Money) -> Amount {
+  Amount.of(amount.checked_add(total) else fail Problem.too_large) else fail Problem.too_large
+}
 
 // A percentage. In C, 4250 means 42.5%.
 pub type Percent = Decimal(2)

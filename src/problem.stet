@@ -20,6 +20,7 @@ pub type Problem =
   | negative_expense(Category)
   | duplicate_member(MemberId)
   | negative_shares(MemberId)
+  | negative_minimum(MemberId)
   | bad_stints(MemberId)
   | nobody_aboard(LotId)
   | bad_percent
@@ -38,6 +39,7 @@ pub Problem is Shown {
       :negative_expense(category) => "an expense in category {category} is negative"
       :duplicate_member(member) => "crew member {member} is listed twice"
       :negative_shares(member) => "crew member {member} has a negative number of shares"
+      :negative_minimum(member) => "crew member {member} has a negative guaranteed minimum"
       :bad_stints(member) => "crew member {member} has days aboard that overlap or run backward"
       :nobody_aboard(lot) => "nobody with a share was aboard when lot {lot} was caught"
       :bad_percent => "a percentage in the agreement isn't between 0 and 100"

@@ -48,6 +48,7 @@ static void print_owner_slip(const crewshare_OwnerSlip *slip) {
   puts("  Owner");
   line("share", slip->share);
   line_if_any("- own expenses", slip->expenses);
+  line_if_any("- guaranteed minimums", slip->guarantees);
   line_if_any("- advanced", slip->advanced);
   if (slip->top_up > 0) line("= to pay in", slip->top_up);
   else line("= payout", slip->payout);
@@ -55,9 +56,10 @@ static void print_owner_slip(const crewshare_OwnerSlip *slip) {
 }
 
 static void print_crew_slip(const crewshare_CrewSlip *slip) {
-  printf("  %s\n", names[slip->member]);
+  printf("  %s, %" PRId64 " days aboard\n", names[slip->member], slip->days_aboard);
   line("catch while aboard", slip->catch_aboard);
   line("share", slip->share);
+  line_if_any("+ guaranteed minimum", slip->guarantee);
   line("= payout", slip->payout);
 }
 
@@ -96,7 +98,7 @@ static bool settle_poor_trip(crewshare_Loss *loss) {
   crewshare_Stint whole_trip[] = {{.first = 1, .last = 3}};
   crewshare_Member crew[] = {
       {.id = INGRID, .shares = 150, .stints = LIST(whole_trip)},
-      {.id = TOMAS, .shares = 100, .stints = LIST(whole_trip)},
+      {.id = TOMAS, .shares = 100, .daily_minimum = 9000, .stints = LIST(whole_trip)},
   };
 
   crewshare_Trip trip = {.lots = LIST(lots), .expenses = LIST(expenses), .crew = LIST(crew)};
@@ -122,8 +124,8 @@ static bool settle_good_trip(crewshare_Loss *loss) {
   crewshare_Stint last_days[] = {{.first = 13, .last = 14}};
   crewshare_Member crew[] = {
       {.id = INGRID, .shares = 150, .stints = LIST(whole_trip)},
-      {.id = TOMAS, .shares = 100, .stints = LIST(whole_trip)},
-      {.id = MAREK, .shares = 50, .stints = LIST(last_days)},
+      {.id = TOMAS, .shares = 100, .daily_minimum = 9000, .stints = LIST(whole_trip)},
+      {.id = MAREK, .shares = 50, .daily_minimum = 20000, .stints = LIST(last_days)},
   };
 
   crewshare_Trip trip = {

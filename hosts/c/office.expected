@@ -11,16 +11,18 @@ Days 1 to 3
     = left to divide                 0.00
   Owner
     share                            0.00
+    - guaranteed minimums          270.00
     - advanced                     750.00
-    = to pay in                    750.00
-  Ingrid
+    = to pay in                   1020.00
+  Ingrid, 3 days aboard
     catch while aboard            1400.00
     share                            0.00
     = payout                         0.00
-  Tomas
+  Tomas, 3 days aboard
     catch while aboard            1400.00
     share                            0.00
-    = payout                         0.00
+    + guaranteed minimum           270.00
+    = payout                       270.00
   Loss carried
     common                         600.00
     crew                           150.00
@@ -38,20 +40,22 @@ Days 10 to 14
   Owner
     share                         6400.00
     - own expenses                1250.00
-    = payout                      5150.00
+    - guaranteed minimums           25.00
+    = payout                      5125.00
     earlier losses repaid          750.00
-  Ingrid
+  Ingrid, 5 days aboard
     catch while aboard           20000.00
     share                         5175.00
     = payout                      5175.00
-  Tomas
+  Tomas, 5 days aboard
     catch while aboard           20000.00
     share                         3450.00
     = payout                      3450.00
-  Marek
+  Marek, 2 days aboard
     catch while aboard            5000.00
     share                          375.00
-    = payout                       375.00
+    + guaranteed minimum            25.00
+    = payout                       400.00
   Loss carried
     common                           0.00
     crew                             0.00
