@@ -4,7 +4,7 @@ import ./src/auction { Correction, Lot, Sale, price_lots, total_value }
 import ./src/crew { Member, check_crew }
 import ./src/expenses { CostRule, Expense, total_costs }
 import ./src/legs { catch_aboard, legs_of, share_out }
-import ./src/money { Amount, Money, Percent, Portion, add_to }
+import ./src/money { Amount, Money, Percent, Portion, add_to, portion_of }
 import ./src/problem { MemberId, Problem }
 import ./src/split { Charges, Loss, Split, split_sales }
 
@@ -16,6 +16,10 @@ pub data Trip {
   crew: List<Member>,
 }
 
+// The owner pays the skipper this percentage of what the common account has left above the
+// threshold. Leave both 0 for no bonus.
+pub data Bonus { percent: Percent, threshold: Money }
+
 // A boat's sharing agreement.
 pub data Agreement {
   // The owner's part of what's left after the common costs. The crew gets the rest.
@@ -23,6 +27,7 @@ pub data Agreement {
   // The most that earlier losses may take of what an account has left after its expenses. With
   // 100 they're recovered as soon as possible, and with 0 never.
   recovery_percent: Percent,
+  skipper_bonus: Bonus,
   // Who pays for each category of expense.
   cost_rules: List<CostRule>,
 }
@@ -34,6 +39,8 @@ pub data CrewSlip {
   catch_aboard: Money,
   // Their part of what the crew's account left.
   share: Money,
+  // Their part of the skipper's bonus.
+  bonus: Money,
   // What the owner adds to bring them up to their minimum.
   guarantee: Money,
   // What to pay them.
@@ -44,6 +51,8 @@ pub data CrewSlip {
 pub data OwnerSlip {
   share: Money,
   expenses: Money,
+  // What the skippers got as a bonus.
+  bonuses: Money,
   // What it took to bring the crew up to their minimums.
   guarantees: Money,
   // The common and crew expenses that the sales didn't cover.
@@ -84,7 +93,8 @@ export fn settle(trip: Trip, agreement: Agreement, brought: Loss) -> Settlement 
   crew_charges = Charges(costs.crew, brought.crew)
 
   split = split_sales(sales, common_charges, crew_charges, owner_portion, recovery_portion)
-  crew = crew_slips(trip.crew, lots, split.crew.left)
+  bonus = agreement.skipper_bonus.earned_on(split.common.left)
+  crew = crew_slips(trip.crew, lots, split.crew.left, bonus)
   owner = owner_slip(split, costs.owner, crew)
   expenses = costs.common + costs.crew + costs.owner
   Settlement { lots, sales, expenses, split, owner, crew, carried: split.loss_after(brought) }
@@ -95,21 +105,34 @@ export fn explain(problem: Problem) -> Text { "{problem}" }
 
 fn portion(percent: Percent) -> Portion { Portion.of(percent) else fail Problem.bad_percent }
 
-fn crew_slips(crew: [Member], sales: [Sale], pool: Amount) -> List<CrewSlip> {
+fn Bonus.earned_on(self, net: Amount) -> Amount {
+  if @threshold < 0 { fail Problem.negative_threshold }
+  portion_of(max(net - @threshold, 0), portion(@percent))
+}
+
+fn crew_slips(
+  crew: [Member],
+  sales: [Sale],
+  pool: Amount,
+  skipper_bonus: Amount,
+) -> List<CrewSlip> {
   legs = legs_of(sales, crew)
   shares = share_out(pool, legs, crew.map(member => member.shares))
+  bonuses =
+    share_out(skipper_bonus, legs, crew.map(member => if member.is_skipper { 1 } else { 0 }))
 
   var slips = List<CrewSlip>()
   for i, member in crew {
-    share = shares[i]
-    guarantee = max(member.minimum() - share, 0)
+    (share, bonus) = (shares[i], bonuses[i])
+    guarantee = max(member.minimum() - share - bonus, 0)
     slips.push(CrewSlip {
       member: member.id,
       days_aboard: member.days_aboard(),
       catch_aboard: catch_aboard(legs, i),
       share,
+      bonus,
       guarantee,
-      payout: share + guarantee,
+      payout: share + bonus + guarantee,
     })
   }
 
@@ -120,11 +143,13 @@ fn owner_slip(split: Split, expenses: Amount, crew: [CrewSlip]) -> OwnerSlip {
   var guarantees: Amount = 0
   for slip in crew { guarantees = add_to(guarantees, slip.guarantee) }
 
+  bonuses = crew.sum(slip => slip.bonus)
   advanced = split.common.shortfall + split.crew.shortfall
-  balance = split.owner_share - expenses - guarantees - advanced
+  balance = split.owner_share - expenses - bonuses - guarantees - advanced
   OwnerSlip {
     share: split.owner_share,
     expenses,
+    bonuses,
     guarantees,
     advanced,
     payout: max(balance, 0),

@@ -10,6 +10,7 @@ const repairs = Category(3)
 const usual = Agreement {
   owner_percent: 40,
   recovery_percent: 100,
+  skipper_bonus: Bonus { percent: 0, threshold: 0 },
   cost_rules: [
     CostRule { category: fuel, side: :common },
     CostRule { category: food, side: :crew },
@@ -20,11 +21,17 @@ const usual = Agreement {
 const no_loss = Loss { common: 0, crew: 0 }
 
 fn hand(id: Int, shares: Int, first: Day, last: Day) -> Member {
-  Member { id: MemberId(id), shares, daily_minimum: 0, stints: [Stint { first, last }] }
+  Member {
+    id: MemberId(id),
+    is_skipper: id == 1,
+    shares,
+    daily_minimum: 0,
+    stints: [Stint { first, last }],
+  }
 }
 
 // A trip of four days, with a lot of the given value on each of the first few. The first of the
-// crew has two shares, and the other two have one each.
+// crew is the skipper and has two shares, and the other two have one each.
 fn trip_of(daily_catch: [Money], bills: [(Category, Money)]) -> Trip {
   Trip {
     lots: List.filled_by(daily_catch.size, i => {
@@ -143,4 +150,41 @@ test "guarantees that add up to too much are refused" {
   var trip = trip_of([], [])
   for edit member in trip.crew { member.daily_minimum = max_amount.div(8, :down) }
   expect settle(trip, usual, no_loss) fails :too_large
+}
+
+const with_bonus = Agreement { ..usual, skipper_bonus: Bonus { percent: 5, threshold: 4000 } }
+
+test "the owner pays the skipper a bonus on what's above the threshold after common costs" {
+  settled = settle(trip_of([13_000], [(fuel, 2000)]), with_bonus, Loss { common: 1000, crew: 0 })
+  expect settled.crew.map(slip => slip.bonus) == [300, 0, 0]
+  expect settled.payouts() == [3300, 1500, 1500]
+  expect settled.owner.bonuses == 300 and settled.owner.payout == 3700
+  expect settle(trip_of([each(0, 3999, 4000)], []), with_bonus, no_loss).owner.bonuses == 0
+}
+
+test "a relief skipper's bonus is only for their own days, and a handover day is halved" {
+  var trip = trip_of([5000, 2000, 2000, 1000], [])
+  trip.crew[0] = hand(1, 200, 1, 2)
+  trip.crew[1] = Member { ..hand(2, 100, 2, 3), is_skipper: true }
+  settled = settle(trip, with_bonus, no_loss)
+  expect settled.crew.map(slip => slip.bonus) == [180, 90, 0]
+
+  // The last day had no skipper, so its part of the bonus stays with the owner.
+  expect settled.owner.bonuses == 270 and settled.owner.payout == 3730
+}
+
+test "a bonus counts toward the skipper's minimum" {
+  var trip = trip_of([10_000], [])
+  trip.crew[0].daily_minimum = 1000
+  slip = settle(trip, with_bonus, no_loss).crew[0]
+  expect (slip.share, slip.bonus, slip.guarantee, slip.payout) == (3000, 300, 700, 4000)
+}
+
+test "a bonus that's out of range is refused" {
+  var agreement = usual
+  agreement.skipper_bonus = Bonus { percent: 100.01, threshold: 0 }
+  expect settle(trip_of([1], []), agreement, no_loss) fails :bad_percent
+
+  agreement.skipper_bonus = Bonus { percent: 5, threshold: -0.01 }
+  expect settle(trip_of([1], []), agreement, no_loss) fails :negative_threshold
 }

@@ -9,6 +9,8 @@ pub data Stint { first: Day, last: Day }
 
 pub data Member {
   id: MemberId,
+  // A trip may have several skippers, as when one relieves another, or none.
+  is_skipper: Bool,
   // Only the ratios matter, so a full share may be 100 and a half share 50.
   shares: Int,
   // The least that they're paid for each day aboard, taken over the whole trip. It may be 0.

@@ -4,6 +4,7 @@ import ./problem { LotId }
 fn hand(id: Int, shares: Int, days: [(Day, Day)]) -> Member {
   Member {
     id: MemberId(id),
+    is_skipper: false,
     shares,
     daily_minimum: 0,
     stints: days.map(((first, last)) => Stint { first, last }),

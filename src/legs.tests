@@ -3,7 +3,13 @@ import ./crew { Stint }
 import ./problem { LotId, MemberId }
 
 fn hand(first: Day, last: Day) -> Member {
-  Member { id: MemberId(0), shares: 1, daily_minimum: 0, stints: [Stint { first, last }] }
+  Member {
+    id: MemberId(0),
+    is_skipper: false,
+    shares: 1,
+    daily_minimum: 0,
+    stints: [Stint { first, last }],
+  }
 }
 
 fn sold(caught_on: Day, value: Amount) -> Sale {

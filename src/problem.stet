@@ -24,6 +24,7 @@ pub type Problem =
   | bad_stints(MemberId)
   | nobody_aboard(LotId)
   | bad_percent
+  | negative_threshold
   | negative_loss
   | too_large
 
@@ -43,6 +44,7 @@ pub Problem is Shown {
       :bad_stints(member) => "crew member {member} has days aboard that overlap or run backward"
       :nobody_aboard(lot) => "nobody with a share was aboard when lot {lot} was caught"
       :bad_percent => "a percentage in the agreement isn't between 0 and 100"
+      :negative_threshold => "the threshold for the skipper's bonus is negative"
       :negative_loss => "a carried loss is negative"
       :too_large => "a weight or a total is too large to count"
     }

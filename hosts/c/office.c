@@ -23,6 +23,7 @@ static crewshare_CostRule cost_rules[] = {
 static const crewshare_Agreement agreement = {
     .owner_percent = 4000,
     .recovery_percent = 5000,
+    .skipper_bonus = {.percent = 500, .threshold = 1000000},
     .cost_rules = LIST(cost_rules),
 };
 
@@ -48,6 +49,7 @@ static void print_owner_slip(const crewshare_OwnerSlip *slip) {
   puts("  Owner");
   line("share", slip->share);
   line_if_any("- own expenses", slip->expenses);
+  line_if_any("- skipper's bonus", slip->bonuses);
   line_if_any("- guaranteed minimums", slip->guarantees);
   line_if_any("- advanced", slip->advanced);
   if (slip->top_up > 0) line("= to pay in", slip->top_up);
@@ -59,6 +61,7 @@ static void print_crew_slip(const crewshare_CrewSlip *slip) {
   printf("  %s, %" PRId64 " days aboard\n", names[slip->member], slip->days_aboard);
   line("catch while aboard", slip->catch_aboard);
   line("share", slip->share);
+  line_if_any("+ skipper's bonus", slip->bonus);
   line_if_any("+ guaranteed minimum", slip->guarantee);
   line("= payout", slip->payout);
 }
@@ -97,7 +100,7 @@ static bool settle_poor_trip(crewshare_Loss *loss) {
 
   crewshare_Stint whole_trip[] = {{.first = 1, .last = 3}};
   crewshare_Member crew[] = {
-      {.id = INGRID, .shares = 150, .stints = LIST(whole_trip)},
+      {.id = INGRID, .is_skipper = true, .shares = 150, .stints = LIST(whole_trip)},
       {.id = TOMAS, .shares = 100, .daily_minimum = 9000, .stints = LIST(whole_trip)},
   };
 
@@ -123,7 +126,7 @@ static bool settle_good_trip(crewshare_Loss *loss) {
   crewshare_Stint whole_trip[] = {{.first = 10, .last = 14}};
   crewshare_Stint last_days[] = {{.first = 13, .last = 14}};
   crewshare_Member crew[] = {
-      {.id = INGRID, .shares = 150, .stints = LIST(whole_trip)},
+      {.id = INGRID, .is_skipper = true, .shares = 150, .stints = LIST(whole_trip)},
       {.id = TOMAS, .shares = 100, .daily_minimum = 9000, .stints = LIST(whole_trip)},
       {.id = MAREK, .shares = 50, .daily_minimum = 20000, .stints = LIST(last_days)},
   };

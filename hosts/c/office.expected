@@ -40,13 +40,15 @@ Days 10 to 14
   Owner
     share                         6400.00
     - own expenses                1250.00
+    - skipper's bonus              300.00
     - guaranteed minimums           25.00
-    = payout                      5125.00
+    = payout                      4825.00
     earlier losses repaid          750.00
   Ingrid, 5 days aboard
     catch while aboard           20000.00
     share                         5175.00
-    = payout                      5175.00
+    + skipper's bonus              300.00
+    = payout                      5475.00
   Tomas, 5 days aboard
     catch while aboard           20000.00
     share                         3450.00
