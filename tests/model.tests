@@ -1,0 +1,173 @@
+// Compares `settle` with a plain model, on generated seasons. The model works lot by lot in exact
+// fractions of a cent, and calls none of the library's code.
+
+import /crewshare { Agreement, Bonus, CrewSlip, Settlement, Trip, settle }
+import /src/auction { Correction, Day, Kilograms, Lot }
+import /src/crew { Member, Stint }
+import /src/expenses { CostRule, Expense, Side }
+import /src/money { Money, Percent, Portion }
+import /src/problem { Category, LotId, MemberId }
+import /src/split { Loss }
+
+// Drafts are small and valid, so that most of them reach every rule.
+type Cents = Int where 0 <= it <= 1_000_000
+type Grams = Int where 0 <= it <= 50_000
+type TripDay = Int where 0 <= it <= 3
+type Shares = Int where 0 <= it <= 4
+
+data DraftLot { day: TripDay, grams: Grams, reweighed: Grams?, price: Cents }
+data DraftHand { is_skipper: Bool, shares: Shares, minimum: Cents, aboard: [Bool; 4] }
+data DraftTrip { lots: List<DraftLot>, bills: List<(Side, Cents)>, hands: [DraftHand; 4] }
+data DraftTerms { owner: Portion, recovery: Portion, bonus: Portion, threshold: Cents }
+
+// Any total of the shares aboard, from 1 to 16, divides this.
+const parts = 720_720
+
+fn DraftTerms.agreement(self) -> Agreement {
+  Agreement {
+    owner_percent: @owner,
+    recovery_percent: @recovery,
+    skipper_bonus: Bonus { percent: @bonus, threshold: Money.units(@threshold) },
+    cost_rules: Side.all.map(side => CostRule { category: Category(Int(side)), side }),
+  }
+}
+
+fn DraftHand.member(self, id: Int) -> Member {
+  var stints = List<Stint>()
+  for day, is_aboard in @aboard {
+    if is_aboard { stints.push(Stint { first: Day(day), last: Day(day) }) }
+  }
+
+  daily_minimum = Money.units(@minimum)
+  Member { id: MemberId(id), is_skipper: @is_skipper, shares: @shares, daily_minimum, stints }
+}
+
+fn DraftTrip.trip(self) -> Trip {
+  var trip = Trip { lots: [], corrections: [], expenses: [], crew: [] }
+  for i, lot in @lots {
+    (id, weight, price_per_kg) = (LotId(i), Kilograms.units(lot.grams), Money.units(lot.price))
+    trip.lots.push(Lot { id, caught_on: Day(lot.day), weight, price_per_kg })
+    if lot.reweighed is some(grams) {
+      trip.corrections.push(Correction { lot: id, change: Kilograms.units(grams - lot.grams) })
+    }
+  }
+
+  for (side, cents) in @bills {
+    trip.expenses.push(Expense { category: Category(Int(side)), amount: Money.units(cents) })
+  }
+
+  for i, hand in @hands { trip.crew.push(hand.member(i)) }
+  trip
+}
+
+fn DraftLot.value(self) -> Int { ((@reweighed else @grams) * @price + 500) / 1000 }
+
+fn DraftTrip.spent(self, side: Side) -> Int {
+  @bills.filter(bill => bill.0 == side).sum(bill => Int(bill.1))
+}
+
+fn DraftTrip.is_manned(self, day: TripDay) -> Bool {
+  @hands.any(hand => hand.aboard[day] and hand.shares > 0)
+}
+
+fn percent_of(cents: Int, percent: Percent) -> Int { cents * percent.units / 10_000 }
+
+// Returns what's left of `cents`, which is negative if it fell short, and updates the loss.
+fn repay(cents: Int, edit loss: Int, terms: DraftTerms) -> Int {
+  if cents < 0 {
+    loss -= cents
+    return cents
+  }
+
+  repaid = min(loss, percent_of(cents, terms.recovery))
+  loss -= repaid
+  cents - repaid
+}
+
+// Whether `paid` is one hand's exact part of a pool, give or take under two cents for each day on
+// which they caught something. So someone who caught nothing has to get exactly nothing.
+fn DraftTrip.is_part(
+  self,
+  paid: Money,
+  pool: Int,
+  hand: DraftHand,
+  weight: fn(DraftHand) -> Int,
+) -> Bool {
+  caught = @lots.filter(lot => hand.aboard[lot.day] and lot.value() > 0 and weight(hand) > 0)
+  if caught.is_empty() { return paid == 0 }
+
+  var exact: i128 = 0
+  for lot in caught {
+    weight_aboard = @hands.filter(other => other.aboard[lot.day]).sum(other => weight(other))
+    exact += i128(pool) * lot.value() * weight(hand) * (parts / weight_aboard)
+  }
+
+  cent = i128(parts) * @lots.sum(lot => lot.value())
+  days = Set.of(caught.map(lot => Int(lot.day))).size
+  (cent * paid.units - exact).abs() < cent * 2 * days
+}
+
+fn check_trip(draft: DraftTrip, terms: DraftTerms, brought: Loss, settled: Settlement) {
+  var common_loss = brought.common.units, crew_loss = brought.crew.units
+  sales = draft.lots.sum(lot => lot.value())
+  net = max(repay(sales - draft.spent(:common), edit common_loss, terms), 0)
+  owner_share = percent_of(net, terms.owner)
+  pool = max(repay(net - owner_share - draft.spent(:crew), edit crew_loss, terms), 0)
+  bonus = percent_of(max(net - terms.threshold, 0), terms.bonus)
+
+  expect settled.sales.units == sales and settled.owner.share.units == owner_share
+  expect settled.carried.common.units == common_loss and settled.carried.crew.units == crew_loss
+  expect settled.crew.size == 4 and settled.crew.sum(slip => slip.share.units) == pool
+
+  for i, hand in draft.hands {
+    slip = settled.crew[i]
+    days = hand.aboard.count(is_aboard => is_aboard)
+    expect slip.member == MemberId(i) and slip.days_aboard == days
+    expect slip.catch_aboard.units
+      == draft.lots.filter(lot => hand.aboard[lot.day]).sum(lot => lot.value())
+
+    expect draft.is_part(slip.share, pool, hand, each_hand => each_hand.shares)
+    expect draft.is_part(slip.bonus, bonus, hand, each_hand => if each_hand.is_skipper {
+      1
+    } else {
+      0
+    })
+
+    expect slip.payout.units == max(slip.share.units + slip.bonus.units, hand.minimum * days)
+  }
+
+  // The owner gets whatever nobody else does.
+  recovered = max(brought.common.units - common_loss, 0) + max(brought.crew.units - crew_loss, 0)
+  paid_out = draft.bills.sum(bill => Int(bill.1)) + settled.crew.sum(slip => slip.payout.units)
+  expect settled.owner.recovered.units == recovered
+  expect settled.owner.payout.units == max(sales - paid_out - recovered, 0)
+  expect settled.owner.top_up.units == max(paid_out + recovered - sales, 0)
+}
+
+test "a season agrees with the model" (terms: DraftTerms, season: [DraftTrip; 3]) {
+  var loss = Loss { common: 0, crew: 0 }
+  for drawn in season {
+    draft = DraftTrip { ..drawn, lots: drawn.lots.filter(lot => drawn.is_manned(lot.day)) }
+    if draft.lots.size < drawn.lots.size {
+      expect settle(drawn.trip(), terms.agreement(), loss) fails :nobody_aboard(_)
+    }
+
+    settled = settle(draft.trip(), terms.agreement(), loss)
+    check_trip(draft, terms, loss, settled)
+    loss = settled.carried
+  }
+}
+
+test "the order of the lots, corrections and expenses changes no slip" (
+  terms: DraftTerms,
+  drawn: DraftTrip,
+) {
+  var trip = DraftTrip { ..drawn, lots: drawn.lots.filter(lot => drawn.is_manned(lot.day)) }.trip()
+  forward = settle(trip, terms.agreement(), Loss { common: 0, crew: 0 })
+
+  trip.lots.reverse()
+  trip.corrections.reverse()
+  trip.expenses.reverse()
+  backward = settle(trip, terms.agreement(), Loss { common: 0, crew: 0 })
+  expect backward == Settlement { ..forward, lots: forward.lots.reversed() }
+}
