@@ -1,10 +1,10 @@
 // Turns a boat's auction sales into owner and crew shares.
 
 import ./src/auction { Correction, Lot, Sale, price_lots, total_value }
-import ./src/crew { Member, check_crew }
+import ./src/crew { Member, check_crew, has_sharer }
 import ./src/expenses { CostRule, Expense, total_costs }
-import ./src/legs { catch_aboard, legs_of, share_out }
-import ./src/money { Amount, Money, Percent, Portion, add_to, portion_of }
+import ./src/legs { catch_aboard, caught_with, legs_of, share_out }
+import ./src/money { Amount, Money, Percent, Portion, add_to, max_amount, portion_of }
 import ./src/problem { MemberId, Problem }
 import ./src/split { Charges, Loss, Split, split_sales }
 
@@ -83,6 +83,8 @@ pub data Settlement {
 // Works out everyone's slip for one trip. `brought` is the loss that the boat's last settlement
 // carried, or zeros if there wasn't one.
 export fn settle(trip: Trip, agreement: Agreement, brought: Loss) -> Settlement fails Problem {
+  claim if succeeds { are_slips_for(result.crew, trip.crew, result.lots) }
+
   owner_portion = portion(agreement.owner_percent)
   recovery_portion = portion(agreement.recovery_percent)
   lots = price_lots(trip.lots, trip.corrections)
@@ -98,6 +100,31 @@ export fn settle(trip: Trip, agreement: Agreement, brought: Loss) -> Settlement 
   owner = owner_slip(split, costs.owner, crew)
   expenses = costs.common + costs.crew + costs.owner
   Settlement { lots, sales, expenses, split, owner, crew, carried: split.loss_after(brought) }
+}
+
+// Whether each crew member has a slip that keeps to their days aboard and their minimum.
+spec fn are_slips_for(slips: [CrewSlip], crew: [Member], sales: [Sale]) -> Bool {
+  slips.size == crew.size and every i, member in crew {
+    slips[i].member == member.id
+      and keeps_to_own_catch(slips[i], member, sales)
+      and meets_minimum(slips[i], member)
+  }
+}
+
+// Neither a share nor a bonus is ever more than what was caught while its earner was aboard.
+spec fn keeps_to_own_catch(slip: CrewSlip, member: Member, sales: [Sale]) -> Bool {
+  slip.catch_aboard.units == caught_with(member, sales)
+    and 0 <= slip.share <= slip.catch_aboard
+    and 0 <= slip.bonus <= slip.catch_aboard
+    and (member.is_skipper or slip.bonus == 0)
+}
+
+// The payout is what they earned, or their minimum if that's more.
+spec fn meets_minimum(slip: CrewSlip, member: Member) -> Bool {
+  slip.days_aboard == member.stints.sum(stint => stint.last - stint.first + 1)
+    and slip.payout.units
+      == max(slip.share.units + slip.bonus.units, member.daily_minimum.units * slip.days_aboard)
+    and slip.payout == slip.share + slip.bonus + slip.guarantee
 }
 
 // Says what's wrong, in English.
@@ -116,6 +143,15 @@ fn crew_slips(
   pool: Amount,
   skipper_bonus: Amount,
 ) -> List<CrewSlip> {
+  proved require sales.sum(sale => sale.value) <= max_amount
+  proved require pool <= sales.sum(sale => sale.value)
+    and skipper_bonus <= sales.sum(sale => sale.value)
+  proved require every member in crew { member.shares >= 0 }
+  proved require every sale in sales { has_sharer(crew, sale.caught_on) }
+  claim if succeeds { are_slips_for(result, crew, sales) }
+  claim if succeeds { result.sum(slip => slip.share) == pool }
+  claim if succeeds { result.sum(slip => slip.bonus) <= skipper_bonus }
+
   legs = legs_of(sales, crew)
   shares = share_out(pool, legs, crew.map(member => member.shares))
   bonuses =
@@ -123,6 +159,10 @@ fn crew_slips(
 
   var slips = List<CrewSlip>()
   for i, member in crew {
+    invariant are_slips_for(slips, crew[..i], sales)
+    invariant slips.sum(slip => slip.share) == shares[..i].sum()
+    invariant slips.sum(slip => slip.bonus) == bonuses[..i].sum()
+
     (share, bonus) = (shares[i], bonuses[i])
     guarantee = max(member.minimum() - share - bonus, 0)
     slips.push(CrewSlip {

@@ -3,7 +3,7 @@
 // A leg is a part of the trip in which the same people were aboard for each catch. Sharing by leg,
 // and not by lot, keeps rounding to a cent or two however many lots there are.
 
-import ./auction { Sale }
+import ./auction { Day, Sale }
 import ./crew { Member }
 import ./money { Amount, Money, max_amount }
 
@@ -15,11 +15,36 @@ pub spec fn caught_with(member: Member, sales: [Sale]) -> Int {
   sales.sum(sale => if member.was_aboard(sale.caught_on) { sale.value.units } else { 0 })
 }
 
+spec fn caught_on_legs(legs: [Leg], member: Int) -> Int {
+  legs.sum(leg => if leg.aboard.get(member) == true { leg.value.units } else { 0 })
+}
+
+spec fn value_of(legs: [Leg]) -> Int { legs.sum(leg => leg.value.units) }
+
+// Whether someone who has some weight was aboard for a leg.
+spec fn has_taker(leg: Leg, weights: [Int]) -> Bool {
+  any i in 0..weights.size { leg.aboard.get(i) == true and weights[i] > 0 }
+}
+
 // Returns the legs in the order of their days.
 pub fn legs_of(sales: [Sale], crew: [Member]) -> List<Leg> {
+  proved require sales.sum(sale => sale.value) <= max_amount
+  claim value_of(result) == sales.sum(sale => sale.value.units)
+  claim every leg in result { leg.aboard.size == crew.size }
+  claim every i, member in crew { caught_on_legs(result, i) == caught_with(member, sales) }
+  claim every leg in result {
+    any sale in sales { leg.aboard == aboard_on(sale.caught_on, crew) }
+  }
+
   var legs = List<Leg>()
-  for sale in sales.sorted_by(sale => sale.caught_on) {
-    aboard = crew.map(member => member.was_aboard(sale.caught_on))
+  by_day = sales.sorted_by(sale => sale.caught_on)
+  for at, sale in by_day {
+    invariant every leg in legs { leg.aboard.size == crew.size }
+    invariant every i, member in crew {
+      caught_on_legs(legs, i) == caught_with(member, by_day[..at])
+    }
+
+    aboard = aboard_on(sale.caught_on, crew)
     if legs.last() is some(last) and last.aboard == aboard {
       legs[legs.size - 1].value += sale.value
     } else {
@@ -27,11 +52,18 @@ pub fn legs_of(sales: [Sale], crew: [Member]) -> List<Leg> {
     }
   }
 
+  prove every member in crew { caught_with(member, by_day) == caught_with(member, sales) }
   legs
 }
 
+fn aboard_on(day: Day, crew: [Member]) -> List<Bool> { crew.map(member => member.was_aboard(day)) }
+
 // What the catch of the legs that one crew member was on sold for.
 pub fn catch_aboard(legs: [Leg], member: Size) -> Amount {
+  proved require value_of(legs) <= max_amount.units
+  proved require every leg in legs { member < leg.aboard.size }
+  claim result.units == caught_on_legs(legs, member)
+
   legs.sum(leg => if leg.aboard[member] { leg.value } else { 0 })
 }
 
@@ -39,23 +71,75 @@ pub fn catch_aboard(legs: [Leg], member: Size) -> Amount {
 // aboard by their weights. Returns what each crew member gets. Nobody gets the part of a leg on
 // which nobody aboard has any weight.
 pub fn share_out(amount: Amount, legs: [Leg], weights: [Int]) -> List<Money> {
+  proved require amount.units <= value_of(legs)
+  proved require every leg in legs { leg.aboard.size == weights.size }
+  proved require every weight in weights { weight >= 0 }
+  claim result.size == weights.size
+  claim result.sum() <= amount
+  claim if every leg in legs { has_taker(leg, weights) } { result.sum() == amount }
+  claim every i, total in result { 0 <= total.units <= caught_on_legs(legs, i) }
+  claim every i, total in result {
+    if weights[i] == 0 { total == 0 }
+  }
+
   parts = split(amount, legs.map(leg => leg.value.units))
   var totals = List.filled(weights.size, Money(0))
   for at, leg in legs {
-    cuts = split(parts[at], List.filled_by(weights.size, i => if leg.aboard[i] {
-      weights[i]
-    } else {
-      0
-    }))
+    invariant totals.size == weights.size
+    invariant totals.sum() <= parts[..at].sum()
+    invariant if every each_leg in legs { has_taker(each_leg, weights) } {
+      totals.sum() == parts[..at].sum()
+    }
 
-    for i, cut in cuts { totals[i] += cut }
+    invariant every i, total in totals { 0 <= total.units <= caught_on_legs(legs[..at], i) }
+    invariant every i, total in totals {
+      if weights[i] == 0 { total == 0 }
+    }
+
+    add_each(edit totals, split_leg(parts[at], leg, weights))
   }
 
   totals
 }
 
+fn split_leg(part: Money, leg: Leg, weights: [Int]) -> List<Money> {
+  proved require part >= 0 and leg.aboard.size == weights.size
+  proved require every weight in weights { weight >= 0 }
+  claim result.size == weights.size
+  claim result.sum() == if has_taker(leg, weights) { part } else { 0 }
+  claim every i, cut in result {
+    0 <= cut <= if leg.aboard[i] and weights[i] > 0 { part } else { 0 }
+  }
+
+  split(part, List.filled_by(weights.size, i => if leg.aboard[i] { weights[i] } else { 0 }))
+}
+
+fn add_each(edit totals: [Money], amounts: [Money]) {
+  proved require totals.size == amounts.size
+  proved require every i in 0..totals.size {
+    0 <= totals[i] <= max_amount and 0 <= amounts[i] <= max_amount
+  }
+
+  claim every i in 0..totals.size { totals[i] == (old totals)[i] + amounts[i] }
+  claim totals.sum() == (old totals).sum() + amounts.sum()
+
+  for i, amount in amounts { totals[i] += amount }
+}
+
 // Splits an amount in proportion to the weights. If they're all zero, so is each part.
 fn split(amount: Money, weights: [Int]) -> List<Money> {
+  proved require amount >= 0
+  proved require every weight in weights { weight >= 0 }
+  claim result.size == weights.size
+  claim result.sum() == if weights.any(weight => weight > 0) { amount } else { 0 }
+  claim every i, part in result {
+    0 <= part <= if weights[i] > 0 { amount } else { 0 }
+  }
+
+  claim if amount.units <= weights.sum() {
+    every i, part in result { part.units <= weights[i] }
+  }
+
   if weights.all(weight => weight == 0) { return List.filled(weights.size, Money(0)) }
   amount.split_by_weights(weights) else panic("weights are never negative")
 }
