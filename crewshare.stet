@@ -1,12 +1,12 @@
 // Turns a boat's auction sales into owner and crew shares.
 
-import ./src/auction { Correction, Lot, Sale, price_lots, total_value }
+import ./src/auction { Correction, Lot, Sale, is_sale_of, price_lots, total_value }
 import ./src/crew { Member, check_crew, has_sharer }
-import ./src/expenses { CostRule, Expense, total_costs }
+import ./src/expenses { CostRule, Expense, assigned_to, total_costs }
 import ./src/legs { catch_aboard, caught_with, legs_of, share_out }
 import ./src/money { Amount, Money, Percent, Portion, add_to, max_amount, portion_of }
 import ./src/problem { MemberId, Problem }
-import ./src/split { Charges, Loss, Split, split_sales }
+import ./src/split { Account, Charges, Loss, Split, split_sales }
 
 // The office's records of one trip.
 pub data Trip {
@@ -83,7 +83,32 @@ pub data Settlement {
 // Works out everyone's slip for one trip. `brought` is the loss that the boat's last settlement
 // carried, or zeros if there wasn't one.
 export fn settle(trip: Trip, agreement: Agreement, brought: Loss) -> Settlement fails Problem {
+  // Sales plus any top-up equal expenses, recovered losses and payouts.
+  claim if succeeds {
+    result.sales + result.owner.top_up
+      == result.expenses
+        + result.owner.recovered
+        + result.owner.payout
+        + result.crew.sum(slip => slip.payout)
+  }
+
+  // The sales and expenses in that sum are the trip's own.
+  claim if succeeds {
+    result.lots.size == trip.lots.size
+      and every i, lot in trip.lots { is_sale_of(result.lots[i], lot, trip.corrections) }
+  }
+
+  claim if succeeds { result.sales == result.lots.sum(sale => sale.value) }
+  claim if succeeds {
+    result.expenses == trip.expenses.sum(expense => expense.amount)
+  }
+
+  // The owner is paid or pays in, and never both.
+  claim if succeeds { min(result.owner.payout, result.owner.top_up) == 0 }
+
+  claim if succeeds { is_split_as_agreed(result, trip, agreement) }
   claim if succeeds { are_slips_for(result.crew, trip.crew, result.lots) }
+  claim if succeeds { keeps_track_of_losses(result, brought) }
 
   owner_portion = portion(agreement.owner_percent)
   recovery_portion = portion(agreement.recovery_percent)
@@ -100,6 +125,36 @@ export fn settle(trip: Trip, agreement: Agreement, brought: Loss) -> Settlement 
   owner = owner_slip(split, costs.owner, crew)
   expenses = costs.common + costs.crew + costs.owner
   Settlement { lots, sales, expenses, split, owner, crew, carried: split.loss_after(brought) }
+}
+
+// Whether each expense came off its own side, and the crew's shares add up to all that theirs left.
+spec fn is_split_as_agreed(settled: Settlement, trip: Trip, agreement: Agreement) -> Bool {
+  (common, crew, owner) = (settled.split.common, settled.split.crew, settled.owner)
+  common.income == settled.sales
+    and common.expenses.units == assigned_to(:common, trip.expenses, agreement.cost_rules)
+    and crew.expenses.units == assigned_to(:crew, trip.expenses, agreement.cost_rules)
+    and owner.expenses.units == assigned_to(:owner, trip.expenses, agreement.cost_rules)
+    and adds_up(common)
+    and owner.share.units == common.left.units * agreement.owner_percent.units / 10_000
+    and crew.income == common.left - owner.share
+    and adds_up(crew)
+    and settled.crew.sum(slip => slip.share) == crew.left
+}
+
+spec fn adds_up(account: Account) -> Bool {
+  account.income + account.shortfall == account.expenses + account.recovered + account.left
+    and account.shortfall.units == max(account.expenses.units - account.income.units, 0)
+}
+
+// Whether no more was recovered than was owed, and what's carried is exactly what's still owed.
+spec fn keeps_track_of_losses(settled: Settlement, brought: Loss) -> Bool {
+  (common, crew) = (settled.split.common, settled.split.crew)
+  common.recovered <= brought.common
+    and crew.recovered <= brought.crew
+    and settled.carried.common + common.recovered == brought.common + common.shortfall
+    and settled.carried.crew + crew.recovered == brought.crew + crew.shortfall
+    and settled.owner.recovered == common.recovered + crew.recovered
+    and settled.owner.advanced == common.shortfall + crew.shortfall
 }
 
 // Whether each crew member has a slip that keeps to their days aboard and their minimum.
@@ -150,6 +205,11 @@ fn crew_slips(
   proved require every sale in sales { has_sharer(crew, sale.caught_on) }
   claim if succeeds { are_slips_for(result, crew, sales) }
   claim if succeeds { result.sum(slip => slip.share) == pool }
+  claim if succeeds {
+    result.sum(slip => slip.payout)
+      == pool + result.sum(slip => slip.bonus) + result.sum(slip => slip.guarantee)
+  }
+
   claim if succeeds { result.sum(slip => slip.bonus) <= skipper_bonus }
 
   legs = legs_of(sales, crew)
