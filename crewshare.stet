@@ -2,7 +2,7 @@
 
 import ./src/auction { Correction, Lot, Sale, is_sale_of, price_lots, total_value }
 import ./src/crew { Member, check_crew, has_sharer }
-import ./src/expenses { CostRule, Expense, assigned_to, total_costs }
+import ./src/expenses { CostRule, Expense, assigned_to, has_one_side_each, total_costs }
 import ./src/legs { catch_aboard, caught_with, legs_of, share_out }
 import ./src/money { Amount, Money, Percent, Portion, add_to, max_amount, portion_of }
 import ./src/problem { MemberId, Problem }
@@ -130,7 +130,8 @@ export fn settle(trip: Trip, agreement: Agreement, brought: Loss) -> Settlement 
 // Whether each expense came off its own side, and the crew's shares add up to all that theirs left.
 spec fn is_split_as_agreed(settled: Settlement, trip: Trip, agreement: Agreement) -> Bool {
   (common, crew, owner) = (settled.split.common, settled.split.crew, settled.owner)
-  common.income == settled.sales
+  has_one_side_each(agreement.cost_rules)
+    and common.income == settled.sales
     and common.expenses.units == assigned_to(:common, trip.expenses, agreement.cost_rules)
     and crew.expenses.units == assigned_to(:crew, trip.expenses, agreement.cost_rules)
     and owner.expenses.units == assigned_to(:owner, trip.expenses, agreement.cost_rules)

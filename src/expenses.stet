@@ -27,7 +27,14 @@ pub spec fn assigned_to(side: Side, expenses: [Expense], rules: [CostRule]) -> I
   })
 }
 
+pub spec fn has_one_side_each(rules: [CostRule]) -> Bool {
+  every a in rules {
+    every b in rules { a.category != b.category or a.side == b.side }
+  }
+}
+
 pub fn total_costs(expenses: [Expense], rules: [CostRule]) -> Costs {
+  claim if succeeds { has_one_side_each(rules) }
   claim if succeeds {
     result.common.units == assigned_to(:common, expenses, rules)
       and result.crew.units == assigned_to(:crew, expenses, rules)

@@ -1,0 +1,49 @@
+// Rules that compare two settlements.
+
+import ./crewshare { Agreement, Trip, settle }
+import ./src/expenses { CostRule, Expense, Side, assigned_to, has_one_side_each }
+import ./src/split { Loss }
+
+// Add, remove or change any expenses that are the owner's, and every crew slip stays the same. So
+// does the carried loss, which is all that a later trip sees of this one.
+pub proof fn owner_expenses_never_touch_the_crew(
+  trip: Trip,
+  other_expenses: List<Expense>,
+  agreement: Agreement,
+  brought: Loss,
+) {
+  require not_the_owners(trip.expenses, agreement) == not_the_owners(other_expenses, agreement)
+
+  claim if settle(trip, agreement, brought) returns one {
+    if settle(Trip { ..trip, expenses: other_expenses }, agreement, brought) returns other {
+      one.crew == other.crew and one.carried == other.carried
+    }
+  }
+
+  leaving_out_the_owners(trip.expenses, agreement, :common)
+  leaving_out_the_owners(trip.expenses, agreement, :crew)
+  leaving_out_the_owners(other_expenses, agreement, :common)
+  leaving_out_the_owners(other_expenses, agreement, :crew)
+  if settle(trip, agreement, brought) returns one {
+    if settle(Trip { ..trip, expenses: other_expenses }, agreement, brought) returns other {
+      prove has_one_side_each(agreement.cost_rules)
+      prove one.lots == other.lots
+      prove one.split.common.expenses == other.split.common.expenses
+      prove one.split.crew.expenses == other.split.crew.expenses
+      prove one.split == other.split
+    }
+  }
+}
+
+proof fn leaving_out_the_owners(expenses: [Expense], agreement: Agreement, side: Side) {
+  claim if side != :owner and has_one_side_each(agreement.cost_rules) {
+    assigned_to(side, not_the_owners(expenses, agreement), agreement.cost_rules)
+      == assigned_to(side, expenses, agreement.cost_rules)
+  }
+}
+
+spec fn not_the_owners(expenses: [Expense], agreement: Agreement) -> [Expense] {
+  expenses.filter(expense => {
+    not agreement.cost_rules.has(CostRule { category: expense.category, side: :owner })
+  })
+}
