@@ -1,5 +1,9 @@
 // Turns a boat's auction sales into owner and crew shares.
 
+// A panic would abort the office program. This isn't `must not panic` only because std's
+// `split_by_weights` has guards that aren't proved.
+must only panic explicitly
+
 import ./src/auction { Correction, Lot, Sale, is_sale_of, price_lots, total_value }
 import ./src/crew { Member, check_crew, has_sharer }
 import ./src/expenses { CostRule, Expense, assigned_to, has_one_side_each, total_costs }
@@ -241,6 +245,9 @@ fn crew_slips(
 }
 
 fn owner_slip(split: Split, expenses: Amount, crew: [CrewSlip]) -> OwnerSlip {
+  proved require 0 <= crew.sum(slip => slip.bonus) <= max_amount
+  proved require every slip in crew { slip.bonus >= 0 }
+
   var guarantees: Amount = 0
   for slip in crew { guarantees = add_to(guarantees, slip.guarantee) }
 

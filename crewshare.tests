@@ -188,3 +188,14 @@ test "a bonus that's out of range is refused" {
   agreement.skipper_bonus = Bonus { percent: 5, threshold: -0.01 }
   expect settle(trip_of([1], []), agreement, no_loss) fails :negative_threshold
 }
+
+test "any figures at all are settled or refused with a reason" (
+  trip: Trip,
+  agreement: Agreement,
+  brought: Loss,
+) {
+  _ = settle(trip, each(agreement, with_bonus), each(brought, no_loss)) catch problem {
+    expect not explain(problem).is_empty()
+    return
+  }
+}

@@ -55,9 +55,12 @@ spec fn net_change(corrections: [Correction], lot: LotId) -> Int {
 // Adds up each lot's corrections. The sums are wide so that their order can't matter.
 fn grams_changed(corrections: [Correction]) -> Map<LotId, i128> {
   claim every lot: LotId { (result.get(lot) else 0) == net_change(corrections, lot) }
+  claim every _, change in result { -(1 << 120) <= change <= 1 << 120 }
 
   var changes = Map<LotId, i128>()
-  for correction in corrections {
+  for at, correction in corrections {
+    invariant every _, change in changes { -at * (1 << 63) <= change <= at * (1 << 63) }
+
     changes.get_or_insert(correction.lot, 0) += correction.change.units
   }
 
@@ -65,6 +68,8 @@ fn grams_changed(corrections: [Correction]) -> Map<LotId, i128> {
 }
 
 fn price_lot(lot: Lot, change_in_grams: i128) -> Sale {
+  proved require -(1 << 120) <= change_in_grams <= 1 << 120
+
   if lot.price_per_kg < 0 { fail Problem.negative_price(lot.id) }
 
   grams = lot.weight.units + change_in_grams

@@ -141,5 +141,5 @@ fn split(amount: Money, weights: [Int]) -> List<Money> {
   }
 
   if weights.all(weight => weight == 0) { return List.filled(weights.size, Money(0)) }
-  amount.split_by_weights(weights) else panic("weights are never negative")
+  amount.split_by_weights(weights) else never
 }
