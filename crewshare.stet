@@ -112,6 +112,10 @@ export fn settle(trip: Trip, agreement: Agreement, brought: Loss) -> Settlement 
 
   claim if succeeds { is_split_as_agreed(result, trip, agreement) }
   claim if succeeds { are_slips_for(result.crew, trip.crew, result.lots) }
+  claim if succeeds {
+    every slip in result.crew { is_in_proportion(slip, result.split.crew.left, result.lots) }
+  }
+
   claim if succeeds { keeps_track_of_losses(result, brought) }
 
   owner_portion = portion(agreement.owner_percent)
@@ -179,6 +183,13 @@ spec fn keeps_to_own_catch(slip: CrewSlip, member: Member, sales: [Sale]) -> Boo
     and (member.is_skipper or slip.bonus == 0)
 }
 
+// Someone who was aboard for a tenth of the catch gets at most a tenth of the crew's money, give or
+// take a cent for each lot.
+spec fn is_in_proportion(slip: CrewSlip, pool: Money, sales: [Sale]) -> Bool {
+  whole = sales.sum(sale => sale.value.units)
+  slip.share.units * whole <= pool.units * slip.catch_aboard.units + sales.size * whole
+}
+
 // The payout is what they earned, or their minimum if that's more.
 spec fn meets_minimum(slip: CrewSlip, member: Member) -> Bool {
   slip.days_aboard == member.stints.sum(stint => stint.last - stint.first + 1)
@@ -209,6 +220,10 @@ fn crew_slips(
   proved require every member in crew { member.shares >= 0 }
   proved require every sale in sales { has_sharer(crew, sale.caught_on) }
   claim if succeeds { are_slips_for(result, crew, sales) }
+  claim if succeeds {
+    every slip in result { is_in_proportion(slip, pool, sales) }
+  }
+
   claim if succeeds { result.sum(slip => slip.share) == pool }
   claim if succeeds {
     result.sum(slip => slip.payout)
@@ -225,6 +240,7 @@ fn crew_slips(
   var slips = List<CrewSlip>()
   for i, member in crew {
     invariant are_slips_for(slips, crew[..i], sales)
+    invariant every slip in slips { is_in_proportion(slip, pool, sales) }
     invariant slips.sum(slip => slip.share) == shares[..i].sum()
     invariant slips.sum(slip => slip.bonus) == bonuses[..i].sum()
 

@@ -29,6 +29,7 @@ spec fn has_taker(leg: Leg, weights: [Int]) -> Bool {
 // Returns the legs in the order of their days.
 pub fn legs_of(sales: [Sale], crew: [Member]) -> List<Leg> {
   proved require sales.sum(sale => sale.value) <= max_amount
+  claim result.size <= sales.size
   claim value_of(result) == sales.sum(sale => sale.value.units)
   claim every leg in result { leg.aboard.size == crew.size }
   claim every i, member in crew { caught_on_legs(result, i) == caught_with(member, sales) }
@@ -82,10 +83,21 @@ pub fn share_out(amount: Amount, legs: [Leg], weights: [Int]) -> List<Money> {
     if weights[i] == 0 { total == 0 }
   }
 
+  // Nobody gets more than the part of the amount that their legs earned, plus a cent for each leg.
+  claim every i, total in result {
+    total.units * value_of(legs)
+      <= amount.units * caught_on_legs(legs, i) + legs.size * value_of(legs)
+  }
+
   parts = split(amount, legs.map(leg => leg.value.units))
   var totals = List.filled(weights.size, Money(0))
   for at, leg in legs {
     invariant totals.size == weights.size
+    invariant every i, total in totals {
+      total.units * value_of(legs)
+        <= amount.units * caught_on_legs(legs[..at], i) + at * value_of(legs)
+    }
+
     invariant totals.sum() <= parts[..at].sum()
     invariant if every each_leg in legs { has_taker(each_leg, weights) } {
       totals.sum() == parts[..at].sum()
@@ -96,7 +108,20 @@ pub fn share_out(amount: Amount, legs: [Leg], weights: [Int]) -> List<Money> {
       if weights[i] == 0 { total == 0 }
     }
 
-    add_each(edit totals, split_leg(parts[at], leg, weights))
+    spec before = totals
+    cuts = split_leg(parts[at], leg, weights)
+    add_each(edit totals, cuts)
+    prove parts[at].units * value_of(legs) <= amount.units * leg.value.units + value_of(legs)
+    prove every i, total in totals {
+      total.units * value_of(legs)
+        <= amount.units * caught_on_legs(legs[..at + 1], i) + (at + 1) * value_of(legs)
+    } by {
+      prove caught_on_legs(legs[..at + 1], i)
+        == caught_on_legs(legs[..at], i) + if leg.aboard[i] { leg.value.units } else { 0 }
+      prove total == before[i] + cuts[i]
+      prove cuts[i].units * value_of(legs)
+        <= amount.units * (if leg.aboard[i] { leg.value.units } else { 0 }) + value_of(legs)
+    }
   }
 
   totals
@@ -138,6 +163,10 @@ fn split(amount: Money, weights: [Int]) -> List<Money> {
 
   claim if amount.units <= weights.sum() {
     every i, part in result { part.units <= weights[i] }
+  }
+
+  claim every i, part in result {
+    part.units * weights.sum() <= amount.units * weights[i] + weights.sum()
   }
 
   if weights.all(weight => weight == 0) { return List.filled(weights.size, Money(0)) }
