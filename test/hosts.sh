@@ -11,3 +11,6 @@ compile() {
 compile office
 dist/office > dist/office.txt
 diff -u hosts/c/office.expected dist/office.txt
+
+compile tests
+dist/tests

@@ -1,0 +1,199 @@
+// Tests the library as C sees it: its units, its refusals, and a very large trip.
+#include "crewshare.h"
+
+#include <stdio.h>
+#include <stdlib.h>
+#include <string.h>
+
+#define CHECK(condition) \
+  do { \
+    if (!(condition)) { \
+      fprintf(stderr, "%s:%d: failed: %s\n", __FILE__, __LINE__, #condition); \
+      exit(1); \
+    } \
+  } while (0)
+
+// Everything that one call needs.
+typedef struct {
+  crewshare_Lot lots[2];
+  crewshare_Correction correction;
+  crewshare_Expense expense;
+  crewshare_Stint stints[2];
+  crewshare_Member crew[2];
+  crewshare_CostRule rules[2];
+  crewshare_Trip trip;
+  crewshare_Agreement agreement;
+  crewshare_Loss loss;
+} Books;
+
+// Two lots of 1,000.00, after one's correction, and a second hand who's only there for the last.
+static void open_books(Books *books) {
+  *books = (Books){
+      .lots = {{.id = 11, .caught_on = 1, .weight = 500000, .price_per_kg = 200},
+               {.id = 12, .caught_on = 2, .weight = 260000, .price_per_kg = 400}},
+      .correction = {.lot = 12, .change = -10000},
+      .expense = {.category = 21, .amount = 30000},
+      .stints = {{.first = 1, .last = 2}, {.first = 2, .last = 2}},
+      .crew = {{.id = 31, .is_skipper = true, .shares = 1, .stints = {&books->stints[0], 1, 0}},
+               {.id = 32, .shares = 1, .daily_minimum = 25000,
+                .stints = {&books->stints[1], 1, 0}}},
+      .rules = {{.category = 21, .side = crewshare_Side_common},
+                {.category = 22, .side = crewshare_Side_owner}},
+      .trip = {.lots = {books->lots, 2, 0},
+               .corrections = {&books->correction, 1, 0},
+               .expenses = {&books->expense, 1, 0},
+               .crew = {books->crew, 2, 0}},
+      .agreement = {.owner_percent = 5000,
+                    .recovery_percent = 10000,
+                    .skipper_bonus = {.percent = 250, .threshold = 60000},
+                    .cost_rules = {books->rules, 2, 0}},
+      .loss = {.common = 10000},
+  };
+}
+
+static void check_balance(const crewshare_Settlement *settled) {
+  int64_t payouts = settled->owner.payout;
+  for (size_t i = 0; i < settled->crew.size; i++) payouts += settled->crew.data[i].payout;
+  CHECK(settled->sales + settled->owner.top_up ==
+        settled->expenses + settled->owner.recovered + payouts);
+}
+
+static crewshare_Settlement settle(const Books *books) {
+  crewshare_SettlementOrProblem result =
+      crewshare_settle(&books->trip, &books->agreement, &books->loss);
+  CHECK(result.kind == crewshare_SettlementOrProblem_ok);
+  check_balance(&result.ok);
+  return result.ok;
+}
+
+static void test_slips(void) {
+  Books books;
+  open_books(&books);
+  crewshare_Settlement settled = settle(&books);
+  const crewshare_CrewSlip *skipper = &settled.crew.data[0], *hand = &settled.crew.data[1];
+
+  CHECK(settled.sales == 200000 && settled.lots.data[1].weight == 250000);
+  CHECK(skipper->member == 31 && skipper->share == 60000 && skipper->bonus == 2500);
+  CHECK(hand->member == 32 && hand->share == 20000 && hand->guarantee == 5000);
+  CHECK(settled.owner.payout == 72500 && settled.owner.recovered == 10000);
+  CHECK(settled.carried.common == 0 && settled.carried.crew == 0);
+  crewshare_drop_Settlement(&settled);
+}
+
+static void test_empty_books(void) {
+  crewshare_Settlement settled = settle(&(Books){0});
+  CHECK(settled.sales == 0 && settled.crew.size == 0 && settled.owner.top_up == 0);
+  crewshare_drop_Settlement(&settled);
+}
+
+static bool is_refused(const Books *books, const char *reason) {
+  crewshare_SettlementOrProblem result =
+      crewshare_settle(&books->trip, &books->agreement, &books->loss);
+  if (result.kind != crewshare_SettlementOrProblem_failed) return false;
+
+  crewshare_Text why = crewshare_explain(&result.failed);
+  bool is_same = why.size == strlen(reason) && memcmp(why.data, reason, why.size) == 0;
+  crewshare_drop_Text(&why);
+  return is_same;
+}
+
+// Makes one mistake in good books, and expects it to be refused.
+#define REFUSES(mistake, reason) \
+  do { \
+    Books books; \
+    open_books(&books); \
+    books.mistake; \
+    CHECK(is_refused(&books, reason)); \
+  } while (0)
+
+static void test_refusals(void) {
+  REFUSES(lots[1].id = 11, "lot 11 is listed twice");
+  REFUSES(lots[0].price_per_kg = -1, "lot 11 has a negative price");
+  REFUSES(correction.change = -260001,
+          "lot 12 has a negative weight, before or after its corrections");
+  REFUSES(correction.lot = 13, "a correction names lot 13, which wasn't sold");
+  REFUSES(rules[1].category = 21, "the agreement lists category 21 twice");
+  REFUSES(expense.category = 23, "the agreement doesn't say who pays category 23");
+  REFUSES(expense.amount = -1, "an expense in category 21 is negative");
+  REFUSES(crew[1].id = 31, "crew member 31 is listed twice");
+  REFUSES(crew[1].shares = -1, "crew member 32 has a negative number of shares");
+  REFUSES(crew[1].daily_minimum = -1, "crew member 32 has a negative guaranteed minimum");
+  REFUSES(crew[0].stints.size = 2, "crew member 31 has days aboard that overlap or run backward");
+  REFUSES(lots[0].caught_on = 3, "nobody with a share was aboard when lot 11 was caught");
+  REFUSES(agreement.owner_percent = 10001, "a percentage in the agreement isn't between 0 and 100");
+  REFUSES(agreement.skipper_bonus.threshold = -1,
+          "the threshold for the skipper's bonus is negative");
+  REFUSES(loss.crew = -1, "a carried loss is negative");
+  REFUSES(lots[0].price_per_kg = INT64_MAX, "a weight or a total is too large to count");
+}
+
+// Puts each pair of extreme numbers in each pair of fields. No call may abort or fail to balance.
+static void test_extremes(void) {
+  const int64_t limit = 1000000000000000000;
+  const int64_t extremes[] = {INT64_MIN, -1, 0, 1, 10000,
+                              limit / 1000, limit / 2, limit, INT64_MAX};
+  Books books;
+  int64_t *fields[] = {
+      &books.lots[0].weight, &books.lots[0].price_per_kg, &books.lots[1].price_per_kg,
+      &books.correction.change, &books.expense.amount, &books.loss.common, &books.loss.crew,
+      &books.crew[0].shares, &books.crew[1].shares, &books.crew[1].daily_minimum,
+      &books.agreement.owner_percent, &books.agreement.recovery_percent,
+      &books.agreement.skipper_bonus.percent, &books.agreement.skipper_bonus.threshold,
+  };
+
+  const size_t extreme_count = sizeof extremes / sizeof *extremes;
+  const size_t choices = extreme_count * (sizeof fields / sizeof *fields);
+  for (size_t a = 0; a < choices; a++) {
+    for (size_t b = 0; b < choices; b++) {
+      open_books(&books);
+      *fields[a / extreme_count] = extremes[a % extreme_count];
+      *fields[b / extreme_count] = extremes[b % extreme_count];
+
+      crewshare_SettlementOrProblem result =
+          crewshare_settle(&books.trip, &books.agreement, &books.loss);
+      if (result.kind == crewshare_SettlementOrProblem_failed) continue;
+      check_balance(&result.ok);
+      crewshare_drop_Settlement(&result.ok);
+    }
+  }
+}
+
+// A factory ship's year, with a million corrected lots and a crew that changes every day.
+static void test_large_trip(void) {
+  enum { LOTS = 1000000, DAYS = 365 };
+  static crewshare_Lot lots[LOTS];
+  static crewshare_Correction corrections[LOTS];
+  static crewshare_Stint stints[DAYS];
+  static crewshare_Member crew[DAYS];
+
+  for (int i = 0; i < LOTS; i++) {
+    lots[i] = (crewshare_Lot){.id = i, .caught_on = i % DAYS, .weight = 41000, .price_per_kg = 333};
+    corrections[i] = (crewshare_Correction){.lot = LOTS - 1 - i, .change = -1000};
+  }
+
+  for (int i = 0; i < DAYS; i++) {
+    stints[i] = (crewshare_Stint){.first = i, .last = DAYS - 1};
+    crew[i] = (crewshare_Member){.id = i, .shares = 100, .stints = {&stints[i], 1, 0}};
+  }
+
+  Books books;
+  open_books(&books);
+  books.trip.lots = (crewshare_LotList){lots, LOTS, 0};
+  books.trip.corrections = (crewshare_CorrectionList){corrections, LOTS, 0};
+  books.trip.crew = (crewshare_MemberList){crew, DAYS, 0};
+
+  crewshare_Settlement settled = settle(&books);
+  CHECK(settled.sales == (int64_t)LOTS * 40 * 333);
+  CHECK(settled.crew.data[DAYS - 1].catch_aboard == LOTS / DAYS * 40 * 333);
+  for (int i = 1; i < DAYS; i++) CHECK(settled.crew.data[i].share < settled.crew.data[i - 1].share);
+  crewshare_drop_Settlement(&settled);
+}
+
+int main(void) {
+  test_slips();
+  test_empty_books();
+  test_refusals();
+  test_extremes();
+  test_large_trip();
+  puts("The C tests passed.");
+}
