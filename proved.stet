@@ -20,16 +20,13 @@ pub proof fn owner_expenses_never_touch_the_crew(
     }
   }
 
+  // Both trips have the same common and crew expenses, so they have the same split.
   leaving_out_the_owners(trip.expenses, agreement, :common)
   leaving_out_the_owners(trip.expenses, agreement, :crew)
   leaving_out_the_owners(other_expenses, agreement, :common)
   leaving_out_the_owners(other_expenses, agreement, :crew)
   if settle(trip, agreement, brought) returns one {
     if settle(Trip { ..trip, expenses: other_expenses }, agreement, brought) returns other {
-      prove has_one_side_each(agreement.cost_rules)
-      prove one.lots == other.lots
-      prove one.split.common.expenses == other.split.common.expenses
-      prove one.split.crew.expenses == other.split.crew.expenses
       prove one.split == other.split
     }
   }

@@ -40,7 +40,6 @@ pub fn legs_of(sales: [Sale], crew: [Member]) -> List<Leg> {
   var legs = List<Leg>()
   by_day = sales.sorted_by(sale => sale.caught_on)
   for at, sale in by_day {
-    invariant every leg in legs { leg.aboard.size == crew.size }
     invariant every i, member in crew {
       caught_on_legs(legs, i) == caught_with(member, by_day[..at])
     }
@@ -53,7 +52,6 @@ pub fn legs_of(sales: [Sale], crew: [Member]) -> List<Leg> {
     }
   }
 
-  prove every member in crew { caught_with(member, by_day) == caught_with(member, sales) }
   legs
 }
 
@@ -92,7 +90,6 @@ pub fn share_out(amount: Amount, legs: [Leg], weights: [Int]) -> List<Money> {
   parts = split(amount, legs.map(leg => leg.value.units))
   var totals = List.filled(weights.size, Money(0))
   for at, leg in legs {
-    invariant totals.size == weights.size
     invariant every i, total in totals {
       total.units * value_of(legs)
         <= amount.units * caught_on_legs(legs[..at], i) + at * value_of(legs)
@@ -104,13 +101,11 @@ pub fn share_out(amount: Amount, legs: [Leg], weights: [Int]) -> List<Money> {
     }
 
     invariant every i, total in totals { 0 <= total.units <= caught_on_legs(legs[..at], i) }
-    invariant every i, total in totals {
-      if weights[i] == 0 { total == 0 }
-    }
 
-    spec before = totals
     cuts = split_leg(parts[at], leg, weights)
     add_each(edit totals, cuts)
+
+    // A leg adds at most its own part to the total of someone aboard, and nothing to the others.
     prove parts[at].units * value_of(legs) <= amount.units * leg.value.units + value_of(legs)
     prove every i, total in totals {
       total.units * value_of(legs)
@@ -118,7 +113,6 @@ pub fn share_out(amount: Amount, legs: [Leg], weights: [Int]) -> List<Money> {
     } by {
       prove caught_on_legs(legs[..at + 1], i)
         == caught_on_legs(legs[..at], i) + if leg.aboard[i] { leg.value.units } else { 0 }
-      prove total == before[i] + cuts[i]
       prove cuts[i].units * value_of(legs)
         <= amount.units * (if leg.aboard[i] { leg.value.units } else { 0 }) + value_of(legs)
     }
