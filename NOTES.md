@@ -15,3 +15,17 @@ SPEC.md leaves these open. Each says what the library does until the owner decid
 4. Nobody in the crew is asked for money, or paid less than their guaranteed minimum.
 5. A loss is never recovered twice, and never forgotten.
 6. A mistake in the office's figures is refused with a reason, and doesn't crash the office program.
+
+## Other rules
+- A lot's value is rounded to the nearest cent, and half a cent goes up. The owner's share, the bonus and the limit on recovery are rounded down.
+- The crew's money is rounded once for each run of catch days with the same people aboard, and not for each lot. An odd cent goes to whoever lost the most by rounding, or on a tie to the one who's listed first.
+- A correction is a change of weight and not a new weight. A lot may have several, and they add up. One for a lot that isn't in the trip is refused, so to correct an earlier trip, settle that trip again.
+- An expense whose category isn't in the agreement is refused, as is a negative one. So take a refund off its expense first.
+- A lot is refused if nobody with a share was aboard on its day.
+- Both the first and the last day of a stint count as whole days aboard. Someone may leave and rejoin, but stints that overlap are refused.
+- Someone with no shares, such as a trainee, is paid just their minimum. An owner who fishes is listed in the crew too, and gets both slips.
+- A minimum is the daily figure times the days aboard, and is compared with the whole trip's share and bonus together.
+- The bonus is a percentage of what the common account has left above the threshold. It's spread over the catch as shares are, and skippers who were aboard together divide it evenly. The part for catch made with no skipper aboard stays with the owner.
+- A loss bears no interest and never expires. The crew's loss belongs to the boat's crew as a whole, and doesn't follow someone who leaves.
+- A lot, a crew member or a category that's listed twice is refused.
+- The sales, each side's expenses, each loss that's brought in, each minimum and the total of the guarantees may be at most 10^18 cents, so that every sum fits in 64 bits.

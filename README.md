@@ -1,3 +1,76 @@
 # crewshare
 
-A library for C programs that turns a boat's auction sales into owner and crew shares. SPEC.md describes it.
+A library for C programs that turns a boat's auction sales into owner and crew shares. Pass it one trip's lots, weight corrections, expenses and crew, with the boat's sharing agreement, and it returns a slip for everyone. It keeps nothing between calls, so the records and the payments stay with you.
+
+## Using it
+Save this as first.c.
+
+```c
+#include "crewshare.h"
+#include <stdio.h>
+
+int main(void) {
+  enum { FUEL };
+  crewshare_Lot lot = {.id = 1, .caught_on = 2, .weight = 500000, .price_per_kg = 400};
+  crewshare_Expense fuel = {.category = FUEL, .amount = 50000};
+  crewshare_CostRule rule = {.category = FUEL, .side = crewshare_Side_common};
+  crewshare_Stint days = {.first = 1, .last = 3};
+  crewshare_Member hand = {.id = 7, .shares = 100, .stints = {&days, 1, 0}};
+
+  // A list is {data, size, 0}.
+  crewshare_Trip trip = {.lots = {&lot, 1, 0}, .expenses = {&fuel, 1, 0}, .crew = {&hand, 1, 0}};
+  crewshare_Agreement agreement = {
+      .owner_percent = 4000, .recovery_percent = 10000, .cost_rules = {&rule, 1, 0}};
+  crewshare_Loss loss = {0};  // On the next trip, pass this settlement's `carried`.
+
+  crewshare_SettlementOrProblem result = crewshare_settle(&trip, &agreement, &loss);
+  if (result.kind == crewshare_SettlementOrProblem_failed) {
+    crewshare_Text why = crewshare_explain(&result.failed);
+    fprintf(stderr, "%.*s\n", (int)why.size, why.data);
+    crewshare_drop_Text(&why);
+    return 1;
+  }
+
+  printf("owner %lld, crew %lld\n", (long long)result.ok.owner.payout,
+         (long long)result.ok.crew.data[0].payout);
+  crewshare_drop_Settlement(&result.ok);
+}
+```
+```sh
+stet release crewshare.stet --lib c -o out
+cc -O2 -iquote out first.c out/libcrewshare.a -pthread -o out/first
+out/first   # owner 60000, crew 90000
+```
+
+Money is in cents, weights are in grams, and percentages are in hundredths, so 4000 is 40%. Days are counted in any numbering that goes up by one each day, which rules out numbers like 20270131. Lots, people and expense categories go by your own numbers. out/crewshare.h describes the fields.
+
+For a fuller caller, build hosts/c/office.c in the same way. It settles a poor trip and then a good one, and prints [these slips](hosts/c/office.expected).
+
+## How a trip is settled
+1. **Sales.** Each lot is worth its corrected weight times its price.
+2. **The common account** pays the common expenses out of the sales, and then any common loss from earlier trips. The agreement can limit how much of what's left goes to a loss.
+3. **The split.** The owner's share is a percentage of the rest.
+4. **The crew's account** gets the remainder, and pays the crew's expenses and any crew loss in the same way.
+5. **Crew shares.** What's left is spread over the catch by its value, and each day's part is divided by shares among those who were aboard that day.
+6. **The owner's share** pays the owner's expenses, the skipper's bonus, whatever brings each crew member up to their minimum, and any expenses that the two accounts couldn't cover. If it isn't enough, the owner tops it up.
+7. **The carried loss** grows only by what the two accounts couldn't cover.
+
+NOTES.md has the smaller rules, such as rounding, and the questions that are still open.
+
+## What's proved
+For every trip that the library settles:
+- Sales plus the owner's top-up equal expenses, recovered losses and payouts, to the cent. The sales are the corrected lots' values, and the expenses are all those that were passed in.
+- Each expense comes off the side that the agreement names, the owner's share is the agreed percentage, and the crew's shares add up to all that their account left.
+- If two such trips differ only in the owner's expenses, they have the same crew slips and carry the same loss.
+- Nobody's share or bonus is more than the value of the catch made while they were aboard. Someone who was aboard for a tenth of the catch gets at most a tenth of the crew's shares, plus rounding of at most a cent for each lot.
+- Each crew member is paid their share and bonus, or their minimum if that's more, and never a negative amount. Only a skipper gets a bonus.
+- No more of a loss is recovered than was brought in, and what's carried is exactly what's still owed.
+
+For any figures at all, the library's own code can't overflow or read out of range.
+
+## What's only tested
+- That those aboard divide the catch in the ratio of their shares, the size of the bonus, and how fast a loss is recovered. These are compared with a plain model on generated seasons.
+- That good figures are accepted, and that each mistake is refused with the right reason.
+- That the routines it takes from the standard library never abort a call, and the C interface itself. A million lots with a crew of 365 take about a second.
+
+A `side` or a problem's `kind` that isn't one of the header's constants is caught at run time, and aborts the process, as running out of memory does.
