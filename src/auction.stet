@@ -54,6 +54,7 @@ spec fn net_change(corrections: [Correction], lot: LotId) -> Int {
 
 // Adds up each lot's corrections. The sums are wide so that their order can't matter.
 fn grams_changed(corrections: [Correction]) -> Map<LotId, i128> {
+  claim never panics
   claim every lot: LotId { (result.get(lot) else 0) == net_change(corrections, lot) }
   claim every _, change in result { -(1 << 120) <= change <= 1 << 120 }
 
@@ -69,6 +70,7 @@ fn grams_changed(corrections: [Correction]) -> Map<LotId, i128> {
 
 fn price_lot(lot: Lot, change_in_grams: i128) -> Sale {
   proved require -(1 << 120) <= change_in_grams <= 1 << 120
+  claim never panics
 
   if lot.price_per_kg < 0 { fail Problem.negative_price(lot.id) }
 
