@@ -21,6 +21,7 @@ SPEC.md leaves these open. Each says what the library does until the owner decid
 - The crew's money is rounded once for each run of catch days with the same people aboard, and not for each lot. An odd cent goes to whoever lost the most by rounding, or on a tie to the one who's listed first.
 - A correction is a change of weight and not a new weight. A lot may have several, and they add up. One for a lot that isn't in the trip is refused, so to correct an earlier trip, settle that trip again.
 - An expense whose category isn't in the agreement is refused, as is a negative one. So take a refund off its expense first.
+- A cost rule whose side isn't one of the three is refused, even if no expense is in its category.
 - A lot is refused if nobody with a share was aboard on its day.
 - Both the first and the last day of a stint count as whole days aboard. Someone may leave and rejoin, but stints that overlap are refused.
 - Someone with no shares, such as a trainee, is paid just their minimum. An owner who fishes is listed in the crew too, and gets both slips.

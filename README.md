@@ -73,4 +73,4 @@ For any figures at all, the library's own code can't overflow or read out of ran
 - That good figures are accepted, and that each mistake is refused with the right reason.
 - That the routines it takes from the standard library never abort a call, and the C interface itself. A million lots with a crew of 365 take about a second.
 
-A `side` or a problem's `kind` that isn't one of the header's constants is caught at run time, and aborts the process, as running out of memory does.
+A problem's `kind` that isn't one of the header's constants is caught at run time, and aborts the process, as running out of memory does.

@@ -11,11 +11,7 @@ const usual = Agreement {
   owner_percent: 40,
   recovery_percent: 100,
   skipper_bonus: Bonus { percent: 0, threshold: 0 },
-  cost_rules: [
-    CostRule { category: fuel, side: :common },
-    CostRule { category: food, side: :crew },
-    CostRule { category: repairs, side: :owner },
-  ],
+  cost_rules: [CostRule(fuel, :common), CostRule(food, :crew), CostRule(repairs, :owner)],
 }
 
 const no_loss = Loss { common: 0, crew: 0 }

@@ -41,6 +41,6 @@ proof fn leaving_out_the_owners(expenses: [Expense], agreement: Agreement, side:
 
 spec fn not_the_owners(expenses: [Expense], agreement: Agreement) -> [Expense] {
   expenses.filter(expense => {
-    not agreement.cost_rules.has(CostRule { category: expense.category, side: :owner })
+    not agreement.cost_rules.has(CostRule(expense.category, :owner))
   })
 }

@@ -12,8 +12,20 @@ pub type Side =
   // It comes off the owner's part.
   | owner
 
+// The highest number that stands for a Side. Exporting it also puts the Sides in the C header.
+export const last_side: Side = :owner
+
 // One line of an agreement, which says who pays for a kind of expense.
-pub data CostRule { category: Category, side: Side }
+pub data CostRule {
+  category: Category,
+  // One of the Side constants. It's a plain byte so that a wrong number can be refused with a
+  // reason. As a Side, it would abort the caller before the library saw it.
+  side: u8,
+}
+
+pub fn CostRule.new(category: Category, side: Side) -> CostRule {
+  CostRule { category, side: u8(Int(side)) }
+}
 
 pub data Expense { category: Category, amount: Money }
 
@@ -23,7 +35,7 @@ pub data Costs { common: Amount, crew: Amount, owner: Amount }
 // What the expenses that the rules assign to one side come to.
 pub spec fn assigned_to(side: Side, expenses: [Expense], rules: [CostRule]) -> Int {
   expenses.sum(expense => {
-    if rules.has(CostRule { category: expense.category, side }) { expense.amount.units } else { 0 }
+    if rules.has(CostRule(expense.category, side)) { expense.amount.units } else { 0 }
   })
 }
 
@@ -65,13 +77,15 @@ pub fn total_costs(expenses: [Expense], rules: [CostRule]) -> Costs {
 
 fn sides_by_category(rules: [CostRule]) -> Map<Category, Side> {
   claim if succeeds {
-    every rule: CostRule { rules.has(rule) == (result.get(rule.category) == rule.side) }
+    every rule: CostRule {
+      rules.has(rule) == (result.get(rule.category) is some(side) and Int(side) == rule.side)
+    }
   }
 
   var sides = Map<Category, Side>()
   for rule in rules {
     if sides.has(rule.category) { fail Problem.duplicate_category(rule.category) }
-    sides[rule.category] = rule.side
+    sides[rule.category] = Side.all.get(rule.side) else fail Problem.unknown_side(rule.category)
   }
 
   sides

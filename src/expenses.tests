@@ -5,9 +5,9 @@ const food = Category(2)
 const repairs = Category(3)
 
 const rules: List<CostRule> = [
-  CostRule { category: fuel, side: :common },
-  CostRule { category: food, side: :crew },
-  CostRule { category: repairs, side: :owner },
+  CostRule(fuel, :common),
+  CostRule(food, :crew),
+  CostRule(repairs, :owner),
 ]
 
 fn bill(category: Category, amount: Money) -> Expense { Expense { category, amount } }
@@ -21,8 +21,15 @@ test "each expense goes to the side that the agreement names" {
 test "an expense with no side, or with two, is refused" {
   expect total_costs([bill(Category(9), 1)], rules) fails :unassigned_category(Category(9))
 
-  both = rules + [CostRule { category: repairs, side: :crew }]
+  both = rules + [CostRule(repairs, :crew)]
   expect total_costs([], both) fails :duplicate_category(repairs)
+}
+
+test "a number that isn't a side is refused, even if no expense uses its rule" {
+  expect Side.all.last() == last_side
+
+  wrong = CostRule { category: Category(9), side: each(3, 4, 255) }
+  expect total_costs([bill(fuel, 1)], rules + [wrong]) fails :unknown_side(Category(9))
 }
 
 test "an amount that's out of range is refused" {

@@ -27,6 +27,7 @@ pub type Problem =
   | negative_threshold
   | negative_loss
   | too_large
+  | unknown_side(Category)
 
 pub Problem is Shown {
   fn text(self) -> Text {
@@ -47,6 +48,7 @@ pub Problem is Shown {
       :negative_threshold => "the threshold for the skipper's bonus is negative"
       :negative_loss => "a carried loss is negative"
       :too_large => "a weight or a total is too large to count"
+      :unknown_side(category) => "the agreement gives category {category} an unknown side"
     }
   }
 }

@@ -4,6 +4,13 @@ set -eu
 
 stet build --lib c crewshare.stet -o dist/c
 
+# If an argument's type rules out a value that C can pass, the call aborts before the library can
+# refuse it. The header notes each call that tests its arguments in that way.
+if grep 'settle may stop: tests' dist/c/crewshare.h; then
+  echo "A mistake in the office's figures could abort crewshare_settle." >&2
+  exit 1
+fi
+
 compile() {
   cc -O2 -Wall -Wextra -Werror -iquote dist/c "hosts/c/$1.c" dist/c/libcrewshare.a -pthread -o "dist/$1"
 }

@@ -28,7 +28,7 @@ fn DraftTerms.agreement(self) -> Agreement {
     owner_percent: @owner,
     recovery_percent: @recovery,
     skipper_bonus: Bonus { percent: @bonus, threshold: Money.units(@threshold) },
-    cost_rules: Side.all.map(side => CostRule { category: Category(Int(side)), side }),
+    cost_rules: Side.all.map(side => CostRule(Category(Int(side)), side)),
   }
 }
 

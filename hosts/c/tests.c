@@ -127,6 +127,15 @@ static void test_refusals(void) {
   REFUSES(lots[0].price_per_kg = INT64_MAX, "a weight or a total is too large to count");
 }
 
+// The field is a byte, so C can put any of 256 numbers in it.
+static void test_unknown_sides(void) {
+  CHECK(crewshare_last_side == crewshare_Side_owner);
+  for (int side = crewshare_last_side + 1; side <= UINT8_MAX; side++) {
+    REFUSES(rules[0].side = side, "the agreement gives category 21 an unknown side");
+    REFUSES(rules[1].side = side, "the agreement gives category 22 an unknown side");
+  }
+}
+
 // Puts each pair of extreme numbers in each pair of fields. No call may abort or fail to balance.
 static void test_extremes(void) {
   const int64_t limit = 1000000000000000000;
@@ -193,6 +202,7 @@ int main(void) {
   test_slips();
   test_empty_books();
   test_refusals();
+  test_unknown_sides();
   test_extremes();
   test_large_trip();
   puts("The C tests passed.");
