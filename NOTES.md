@@ -18,7 +18,7 @@ SPEC.md leaves these open. Each says what the library does until the owner decid
 
 ## Other rules
 - A lot's value is rounded to the nearest cent, and half a cent goes up. The owner's share, the bonus and the limit on recovery are rounded down.
-- The crew's money is rounded once for each run of catch days with the same people aboard, and not for each lot. An odd cent goes to whoever lost the most by rounding, or on a tie to the one who's listed first.
+- The crew's money is rounded once for each run of catch days with the same people aboard, and not for each lot. An odd cent goes to whoever lost the most by rounding, or on a tie to the one who's listed first. The money is divided among the runs in the same way, and there a tie goes to the earlier run.
 - A correction is a change of weight and not a new weight. A lot may have several, and they add up. One for a lot that isn't in the trip is refused, so to correct an earlier trip, settle that trip again.
 - An expense whose category isn't in the agreement is refused, as is a negative one. So take a refund off its expense first.
 - A cost rule whose side isn't one of the three is refused, even if no expense is in its category.

@@ -38,6 +38,23 @@ test "odd cents don't pile up over many lots" {
   expect share_out(3, legs, [1, 1]) == [1.50, 1.50]
 }
 
+test "an odd cent goes to whoever lost the most by rounding, and on a tie to the first" {
+  legs = legs_of([sold(1, 1)], [hand(1, 1), hand(1, 1), hand(1, 1)])
+  expect share_out(0.10, legs, [4, 1, 2]) == [0.06, 0.01, 0.03]
+  expect share_out(0.02, legs, [1, 1, 1]) == [0.01, 0.01, 0]
+}
+
+test "an odd cent between two legs goes to the earlier on a tie" {
+  legs = legs_of([sold(2, 1), sold(1, 1)], [hand(2, 2), hand(1, 1)])
+  expect share_out(0.03, legs, [1, 1]) == [0.01, 0.02]
+}
+
+test "a crew that comes back together after another's catch begins a new leg" {
+  crew = [hand(1, 3), hand(2, 2)]
+  expect legs_of([sold(1, 1), sold(3, 1)], crew).size == 1
+  expect legs_of([sold(1, 1), sold(2, 0), sold(3, 1)], crew).size == 3
+}
+
 test "a leg with no weight aboard keeps its part back" {
   legs = legs_of([sold(1, 30), sold(2, 10)], [hand(1, 2), hand(2, 2)])
   expect share_out(4, legs, [0, 1]) == [0, 1]

@@ -1,5 +1,5 @@
-// Compares `settle` with a plain model, on generated seasons. The model works lot by lot in exact
-// fractions of a cent, and calls none of the library's code.
+// Compares `settle` with a plain model, on generated seasons. The model works out every figure to
+// the cent from the rules in NOTES.md, and calls none of the library's code.
 
 import /crewshare { Agreement, Bonus, CrewSlip, Settlement, Trip, settle }
 import /src/auction { Correction, Day, Kilograms, Lot }
@@ -13,15 +13,13 @@ import /src/split { Loss }
 type Cents = Int where 0 <= it <= 1_000_000
 type Grams = Int where 0 <= it <= 50_000
 type TripDay = Int where 0 <= it <= 3
-type Shares = Int where 0 <= it <= 4
+type Shares = Int where 0 <= it <= 300
+type Hands = List<DraftHand> where it.size <= 40
 
 data DraftLot { day: TripDay, grams: Grams, reweighed: Grams?, price: Cents }
 data DraftHand { is_skipper: Bool, shares: Shares, minimum: Cents, aboard: [Bool; 4] }
-data DraftTrip { lots: List<DraftLot>, bills: List<(Side, Cents)>, hands: [DraftHand; 4] }
+data DraftTrip { lots: List<DraftLot>, bills: List<(Side, Cents)>, hands: Hands }
 data DraftTerms { owner: Portion, recovery: Portion, bonus: Portion, threshold: Cents }
-
-// Any total of the shares aboard, from 1 to 16, divides this.
-const parts = 720_720
 
 fn DraftTerms.agreement(self) -> Agreement {
   Agreement {
@@ -84,8 +82,63 @@ fn repay(cents: Int, edit loss: Int, terms: DraftTerms) -> Int {
   cents - repaid
 }
 
+// Divides cents by weight. Each odd cent goes to whoever lost the most by rounding down, or on a
+// tie to the first of them.
+fn divide(cents: Int, weights: [Int]) -> List<Int> {
+  whole = weights.sum()
+  if whole == 0 { return List.filled(weights.size, 0) }
+
+  var parts = weights.map(weight => Int(i128(cents) * weight / whole))
+  var lost = weights.map(weight => Int(i128(cents) * weight % whole))
+  while parts.sum() < cents {
+    var loser = 0
+    for i in 0..lost.size {
+      if lost[i] > lost[loser] { loser = i }
+    }
+
+    parts[loser] += 1
+    lost[loser] = -1
+  }
+
+  parts
+}
+
+// The runs of catch days with the same people aboard.
+fn DraftTrip.runs(self) -> List<List<TripDay>> {
+  var runs = List<List<TripDay>>()
+  for day in 0..4 {
+    if not @lots.any(lot => lot.day == day) { continue }
+
+    if runs.last() is some(run) and @hands.all(hand => hand.aboard[run[0]] == hand.aboard[day]) {
+      runs[runs.size - 1].push(day)
+    } else {
+      runs.push([day])
+    }
+  }
+
+  runs
+}
+
+// What each hand gets of a pool, to the cent.
+fn DraftTrip.share_out(self, pool: Int, weight: fn(DraftHand) -> Int) -> List<Int> {
+  runs = @runs()
+  values = runs.map(run => @lots.filter(lot => run.has(lot.day)).sum(lot => lot.value()))
+  var paid = List.filled(@hands.size, 0)
+  for at, cents in divide(pool, values) {
+    weights = @hands.map(hand => if hand.aboard[runs[at][0]] { weight(hand) } else { 0 })
+    for i, cut in divide(cents, weights) { paid[i] += cut }
+  }
+
+  paid
+}
+
+fn DraftTrip.weight_aboard(self, day: TripDay, weight: fn(DraftHand) -> Int) -> Int {
+  @hands.filter(hand => hand.aboard[day]).sum(hand => weight(hand))
+}
+
 // Whether `paid` is one hand's exact part of a pool, give or take under two cents for each day on
-// which they caught something. So someone who caught nothing has to get exactly nothing.
+// which they caught something. So someone who caught nothing has to get exactly nothing. This
+// knows nothing of runs or odd cents, so it would catch a rounding rule that's unfair.
 fn DraftTrip.is_part(
   self,
   paid: Money,
@@ -96,15 +149,24 @@ fn DraftTrip.is_part(
   caught = @lots.filter(lot => hand.aboard[lot.day] and lot.value() > 0 and weight(hand) > 0)
   if caught.is_empty() { return paid == 0 }
 
+  // The weight aboard on any day divides this.
+  var parts = 1
+  for day in 0..4 { parts *= max(@weight_aboard(day, weight), 1) }
+
   var exact: i128 = 0
   for lot in caught {
-    weight_aboard = @hands.filter(other => other.aboard[lot.day]).sum(other => weight(other))
-    exact += i128(pool) * lot.value() * weight(hand) * (parts / weight_aboard)
+    exact += i128(pool) * lot.value() * weight(hand) * (parts / @weight_aboard(lot.day, weight))
   }
 
   cent = i128(parts) * @lots.sum(lot => lot.value())
   days = Set.of(caught.map(lot => Int(lot.day))).size
   (cent * paid.units - exact).abs() < cent * 2 * days
+}
+
+fn by_shares(hand: DraftHand) -> Int { hand.shares }
+
+fn by_skippers(hand: DraftHand) -> Int {
+  if hand.is_skipper { 1 } else { 0 }
 }
 
 fn check_trip(draft: DraftTrip, terms: DraftTerms, brought: Loss, settled: Settlement) {
@@ -117,7 +179,11 @@ fn check_trip(draft: DraftTrip, terms: DraftTerms, brought: Loss, settled: Settl
 
   expect settled.sales.units == sales and settled.owner.share.units == owner_share
   expect settled.carried.common.units == common_loss and settled.carried.crew.units == crew_loss
-  expect settled.crew.size == 4 and settled.crew.sum(slip => slip.share.units) == pool
+  expect settled.crew.sum(slip => slip.share.units) == pool
+
+  (shares, bonuses) = (draft.share_out(pool, by_shares), draft.share_out(bonus, by_skippers))
+  expect settled.crew.map(slip => slip.share.units) == shares
+  expect settled.crew.map(slip => slip.bonus.units) == bonuses
 
   for i, hand in draft.hands {
     slip = settled.crew[i]
@@ -126,15 +192,17 @@ fn check_trip(draft: DraftTrip, terms: DraftTerms, brought: Loss, settled: Settl
     expect slip.catch_aboard.units
       == draft.lots.filter(lot => hand.aboard[lot.day]).sum(lot => lot.value())
 
-    expect draft.is_part(slip.share, pool, hand, each_hand => each_hand.shares)
-    expect draft.is_part(slip.bonus, bonus, hand, each_hand => if each_hand.is_skipper {
-      1
-    } else {
-      0
-    })
-
-    expect slip.payout.units == max(slip.share.units + slip.bonus.units, hand.minimum * days)
+    expect draft.is_part(slip.share, pool, hand, by_shares)
+    expect draft.is_part(slip.bonus, bonus, hand, by_skippers)
+    expect slip.guarantee.units == max(hand.minimum * days - shares[i] - bonuses[i], 0)
+    expect slip.payout.units == max(shares[i] + bonuses[i], hand.minimum * days)
   }
+
+  expect settled.owner.expenses.units == draft.spent(:owner)
+  expect settled.owner.bonuses.units == bonuses.sum()
+  expect settled.owner.guarantees == settled.crew.sum(slip => slip.guarantee)
+  expect settled.owner.advanced.units
+    == max(common_loss - brought.common.units, 0) + max(crew_loss - brought.crew.units, 0)
 
   // The owner gets whatever nobody else does.
   recovered = max(brought.common.units - common_loss, 0) + max(brought.crew.units - crew_loss, 0)
@@ -156,6 +224,22 @@ test "a season agrees with the model" (terms: DraftTerms, season: [DraftTrip; 3]
     check_trip(draft, terms, loss, settled)
     loss = settled.carried
   }
+}
+
+// Generated trips are seldom this crowded, and seldom have so many ties.
+test "a large crew's odd cents agree with the model" {
+  hands = List.filled_by(each(5, 13, 40), i => {
+    aboard = [i % 3 != 1, true, i % 3 != 1, i % 2 == 0]
+    DraftHand { is_skipper: i % 4 == 0, shares: 50 * (i % 6 + 1), minimum: i % 5, aboard }
+  })
+
+  price = each(1..60)
+  lots =
+    List.filled_by(4, day => DraftLot { day: TripDay(day), grams: 7000, reweighed: none, price })
+  draft = DraftTrip { lots, bills: [(:common, 3), (:owner, 1_000_000)], hands }
+  terms = DraftTerms { owner: 40, recovery: 50, bonus: 10, threshold: 5 }
+  loss = Loss { common: 0.11, crew: 0.07 }
+  check_trip(draft, terms, loss, settle(draft.trip(), terms.agreement(), loss))
 }
 
 test "the order of the lots, corrections and expenses changes no slip" (
