@@ -61,6 +61,7 @@ NOTES.md has the smaller rules, such as rounding, and the questions that are sti
 For every trip that the library settles:
 - Sales plus the owner's top-up equal expenses, recovered losses and payouts, to the cent. The sales are the corrected lots' values, and the expenses are all those that were passed in.
 - Each expense comes off the side that the agreement names, the owner's share is the agreed percentage, and the crew's shares add up to all that their account left.
+- The bonuses and guarantees on the owner's slip are the totals of those on the crew's slips. The owner's share, less each charge that the slip shows, is exactly the payout or the top-up.
 - If two such trips differ only in the owner's expenses, they have the same crew slips and carry the same loss.
 - Nobody's share or bonus is more than the value of the catch made while they were aboard. Someone who was aboard for a tenth of the catch gets at most a tenth of the crew's shares, plus rounding of at most a cent for each lot.
 - Each crew member is paid their share and bonus, or their minimum if that's more, and never a negative amount. Only a skipper gets a bonus.

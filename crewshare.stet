@@ -110,6 +110,8 @@ export fn settle(trip: Trip, agreement: Agreement, brought: Loss) -> Settlement 
   // The owner is paid or pays in, and never both.
   claim if succeeds { min(result.owner.payout, result.owner.top_up) == 0 }
 
+  claim if succeeds { owner_slip_adds_up(result.owner, result.crew) }
+  claim if succeeds { result.owner.share == result.split.owner_share }
   claim if succeeds { is_split_as_agreed(result, trip, agreement) }
   claim if succeeds { are_slips_for(result.crew, trip.crew, result.lots) }
   claim if succeeds {
@@ -133,6 +135,15 @@ export fn settle(trip: Trip, agreement: Agreement, brought: Loss) -> Settlement 
   owner = owner_slip(split, costs.owner, crew)
   expenses = costs.common + costs.crew + costs.owner
   Settlement { lots, sales, expenses, split, owner, crew, carried: split.loss_after(brought) }
+}
+
+// Whether the owner is charged just what the crew's slips show, and the slip's lines come to its
+// payout or top-up.
+spec fn owner_slip_adds_up(owner: OwnerSlip, crew: [CrewSlip]) -> Bool {
+  owner.bonuses == crew.sum(slip => slip.bonus)
+    and owner.guarantees == crew.sum(slip => slip.guarantee)
+    and owner.payout - owner.top_up
+      == owner.share - owner.expenses - owner.bonuses - owner.guarantees - owner.advanced
 }
 
 // Whether each expense came off its own side, and the crew's shares add up to all that theirs left.
