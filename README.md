@@ -65,12 +65,12 @@ For every trip that the library settles:
 - If two such trips differ only in the owner's expenses, they have the same crew slips and carry the same loss.
 - Nobody's share or bonus is more than the value of the catch made while they were aboard. Someone who was aboard for a tenth of the catch gets at most a tenth of the crew's shares, plus rounding of at most a cent for each lot.
 - Each crew member is paid their share and bonus, or their minimum if that's more, and never a negative amount. Only a skipper gets a bonus.
-- No more of a loss is recovered than was brought in, and what's carried is exactly what's still owed.
+- Each account repays all of the loss that was brought in, or the agreed percentage of what it has left after its expenses if that's less. What's carried is exactly what's still owed.
 
 For any figures at all, the library's own code can't overflow or read out of range.
 
 ## What's only tested
-- That those aboard divide the catch in the ratio of their shares, the size of the bonus, and how fast a loss is recovered. These are compared with a plain model on generated seasons.
+- That those aboard divide the catch in the ratio of their shares, and the size of the bonus. These are compared with a plain model on generated seasons.
 - That good figures are accepted, and that each mistake is refused with the right reason.
 - That the routines it takes from the standard library never abort a call, and the C interface itself. A million lots with a crew of 365 take about a second.
 

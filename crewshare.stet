@@ -119,6 +119,16 @@ export fn settle(trip: Trip, agreement: Agreement, brought: Loss) -> Settlement 
   }
 
   claim if succeeds { keeps_track_of_losses(result, brought) }
+  claim if succeeds {
+    recovers_as_agreed(result.split.common, brought.common, agreement.recovery_percent)
+      and recovers_as_agreed(result.split.crew, brought.crew, agreement.recovery_percent)
+  }
+
+  // At full recovery, nobody divides an account's money while it still owes the owner.
+  claim if succeeds and agreement.recovery_percent == 100 {
+    min(result.split.common.left, result.carried.common) == 0
+      and min(result.split.crew.left, result.carried.crew) == 0
+  }
 
   owner_portion = portion(agreement.owner_percent)
   recovery_portion = portion(agreement.recovery_percent)
@@ -175,6 +185,12 @@ spec fn keeps_track_of_losses(settled: Settlement, brought: Loss) -> Bool {
     and settled.carried.crew + crew.recovered == brought.crew + crew.shortfall
     and settled.owner.recovered == common.recovered + crew.recovered
     and settled.owner.advanced == common.shortfall + crew.shortfall
+}
+
+// Whether an account repaid all of its loss, or else all that the agreement lets it.
+spec fn recovers_as_agreed(account: Account, loss: Money, percent: Percent) -> Bool {
+  surplus = max(account.income.units - account.expenses.units, 0)
+  account.recovered.units == min(loss.units, surplus * percent.units / 10_000)
 }
 
 // Whether each crew member has a slip that keeps to their days aboard and their minimum.
