@@ -7,7 +7,7 @@ must only panic explicitly
 import ./src/auction { Correction, Lot, Sale, is_sale_of, price_lots, total_value }
 import ./src/crew { Member, check_crew, has_sharer }
 import ./src/expenses { CostRule, Expense, assigned_to, has_one_side_each, total_costs }
-import ./src/legs { catch_aboard, caught_with, legs_of, share_out }
+import ./src/legs { catch_aboard, caught_with, is_fair_part, legs_of, runs_of, share_out }
 import ./src/money { Amount, Money, Percent, Portion, add_to, max_amount, portion_of }
 import ./src/problem { MemberId, Problem }
 import ./src/split { Account, Charges, Loss, Split, split_sales }
@@ -118,6 +118,10 @@ export fn settle(trip: Trip, agreement: Agreement, brought: Loss) -> Settlement 
     every slip in result.crew { is_in_proportion(slip, result.split.crew.left, result.lots) }
   }
 
+  claim if succeeds {
+    are_shares_fair(result.crew, result.split.crew.left, trip.crew, result.lots)
+  }
+
   claim if succeeds { keeps_track_of_losses(result, brought) }
   claim if succeeds {
     recovers_as_agreed(result.split.common, brought.common, agreement.recovery_percent)
@@ -217,6 +221,14 @@ spec fn is_in_proportion(slip: CrewSlip, pool: Money, sales: [Sale]) -> Bool {
   slip.share.units * whole <= pool.units * slip.catch_aboard.units + sales.size * whole
 }
 
+// Whether each run's part of the crew's money went to those aboard, in the ratio of their shares.
+spec fn are_shares_fair(slips: [CrewSlip], pool: Money, crew: [Member], sales: [Sale]) -> Bool {
+  shares = crew.map(member => member.shares)
+  every i, slip in slips {
+    is_fair_part(slip.share.units, pool.units, runs_of(sales, crew), shares, i)
+  }
+}
+
 // The payout is what they earned, or their minimum if that's more.
 spec fn meets_minimum(slip: CrewSlip, member: Member) -> Bool {
   slip.days_aboard == member.stints.sum(stint => stint.last - stint.first + 1)
@@ -251,6 +263,7 @@ fn crew_slips(
     every slip in result { is_in_proportion(slip, pool, sales) }
   }
 
+  claim if succeeds { are_shares_fair(result, pool, crew, sales) }
   claim if succeeds { result.sum(slip => slip.share) == pool }
   claim if succeeds {
     result.sum(slip => slip.payout)
@@ -268,6 +281,7 @@ fn crew_slips(
   for i, member in crew {
     invariant are_slips_for(slips, crew[..i], sales)
     invariant every slip in slips { is_in_proportion(slip, pool, sales) }
+    invariant every at, slip in slips { slip.share == shares[at] }
     invariant slips.sum(slip => slip.share) == shares[..i].sum()
     invariant slips.sum(slip => slip.bonus) == bonuses[..i].sum()
 

@@ -26,9 +26,71 @@ spec fn has_taker(leg: Leg, weights: [Int]) -> Bool {
   any i in 0..weights.size { leg.aboard.get(i) == true and weights[i] > 0 }
 }
 
+// A Leg as the rules describe it, which is a run of catch days with the same people aboard.
+pub spec data Run { aboard: List<Bool>, value: Int }
+
+pub spec fn runs_of(sales: [Sale], crew: [Member]) -> [Run] {
+  runs_in_order(sales.sorted_by(sale => sale.caught_on), crew)
+}
+
+spec fn runs_in_order(by_day: [Sale], crew: [Member]) -> [Run] {
+  sale = by_day.last() else return []
+  earlier = runs_in_order(by_day[..by_day.size - 1], crew)
+  aboard = crew.map(member => member.was_aboard(sale.caught_on))
+  if earlier.last() is some(run) and run.aboard == aboard {
+    earlier[..earlier.size - 1] + [Run { aboard, value: run.value + sale.value.units }]
+  } else {
+    earlier + [Run { aboard, value: sale.value.units }]
+  }
+}
+
+pub spec fn as_runs(legs: [Leg]) -> [Run] {
+  legs.map(leg => Run { aboard: leg.aboard, value: leg.value.units })
+}
+
+// Whether `paid` is one crew member's part of an amount. The amount is divided among the runs by
+// their value, and each run's part among those aboard by their weights. Each of those divisions may
+// be rounded either way, so this leaves open only who gets the odd cents.
+pub spec fn is_fair_part(paid: Int, amount: Int, runs: [Run], weights: [Int], member: Int) -> Bool {
+  whole = runs.sum(run => run.value)
+  runs.sum(run => least_cut(amount, whole, run, weights, member))
+    <= paid
+    <= runs.sum(run => most_cut(amount, whole, run, weights, member))
+}
+
+spec fn least_cut(amount: Int, whole: Int, run: Run, weights: [Int], member: Int) -> Int {
+  aboard = weights_aboard(run.aboard, weights)
+  part_down(part_down(amount, run.value, whole), aboard.get(member) else 0, aboard.sum())
+}
+
+spec fn most_cut(amount: Int, whole: Int, run: Run, weights: [Int], member: Int) -> Int {
+  aboard = weights_aboard(run.aboard, weights)
+  part_up(part_up(amount, run.value, whole), aboard.get(member) else 0, aboard.sum())
+}
+
+spec fn weights_aboard(aboard: [Bool], weights: [Int]) -> [Int] {
+  range_list(0, weights.size)
+    .map(i => if aboard.get(i) == true { weights.get(i) else 0 } else { 0 })
+}
+
+spec fn part_down(amount: Int, weight: Int, whole: Int) -> Int {
+  if whole > 0 { amount * weight / whole } else { 0 }
+}
+
+spec fn part_up(amount: Int, weight: Int, whole: Int) -> Int {
+  if whole > 0 { (amount * weight + whole - 1) / whole } else { 0 }
+}
+
+proof fn parts_grow(less: Int, more: Int, weight: Int, whole: Int) {
+  require 0 <= less <= more and weight >= 0
+  claim 0 <= part_down(less, weight, whole) <= part_down(more, weight, whole)
+  claim part_up(less, weight, whole) <= part_up(more, weight, whole)
+}
+
 // Returns the legs in the order of their days.
 pub fn legs_of(sales: [Sale], crew: [Member]) -> List<Leg> {
   proved require sales.sum(sale => sale.value) <= max_amount
+  claim as_runs(result) == runs_of(sales, crew)
   claim result.size <= sales.size
   claim value_of(result) == sales.sum(sale => sale.value.units)
   claim every leg in result { leg.aboard.size == crew.size }
@@ -40,6 +102,8 @@ pub fn legs_of(sales: [Sale], crew: [Member]) -> List<Leg> {
   var legs = List<Leg>()
   by_day = sales.sorted_by(sale => sale.caught_on)
   for at, sale in by_day {
+    invariant as_runs(legs) == runs_in_order(by_day[..at], crew)
+    invariant value_of(legs) == by_day[..at].sum(earlier => earlier.value.units)
     invariant every i, member in crew {
       caught_on_legs(legs, i) == caught_with(member, by_day[..at])
     }
@@ -87,12 +151,27 @@ pub fn share_out(amount: Amount, legs: [Leg], weights: [Int]) -> List<Money> {
       <= amount.units * caught_on_legs(legs, i) + legs.size * value_of(legs)
   }
 
+  claim every i, total in result {
+    is_fair_part(total.units, amount.units, as_runs(legs), weights, i)
+  }
+
+  spec runs = as_runs(legs)
+  spec whole = value_of(legs)
+  prove runs.sum(run => run.value) == whole
   parts = split(amount, legs.map(leg => leg.value.units))
   var totals = List.filled(weights.size, Money(0))
   for at, leg in legs {
     invariant every i, total in totals {
       total.units * value_of(legs)
         <= amount.units * caught_on_legs(legs[..at], i) + at * value_of(legs)
+    }
+
+    invariant every i, total in totals {
+      runs[..at].sum(run => least_cut(amount.units, whole, run, weights, i)) <= total.units
+    }
+
+    invariant every i, total in totals {
+      total.units <= runs[..at].sum(run => most_cut(amount.units, whole, run, weights, i))
     }
 
     invariant totals.sum() <= parts[..at].sum()
@@ -103,6 +182,7 @@ pub fn share_out(amount: Amount, legs: [Leg], weights: [Int]) -> List<Money> {
     invariant every i, total in totals { 0 <= total.units <= caught_on_legs(legs[..at], i) }
 
     cuts = split_leg(parts[at], leg, weights)
+    proof cuts_are_fair(cuts, parts[at].units, amount.units, whole, runs[at], weights)
     add_each(edit totals, cuts)
 
     // A leg adds at most its own part to the total of someone aboard, and nothing to the others.
@@ -121,11 +201,36 @@ pub fn share_out(amount: Amount, legs: [Leg], weights: [Int]) -> List<Money> {
   totals
 }
 
+// A fair split of a run's fair part is within that run's least and most cuts.
+proof fn cuts_are_fair(
+  cuts: [Money],
+  part: Int,
+  amount: Int,
+  whole: Int,
+  run: Run,
+  weights: [Int],
+) {
+  require amount >= 0 and run.value >= 0 and every weight in weights { weight >= 0 }
+  require part_down(amount, run.value, whole) <= part <= part_up(amount, run.value, whole)
+  require is_fair_split(cuts, part, weights_aboard(run.aboard, weights))
+  claim every i, cut in cuts {
+    least_cut(amount, whole, run, weights, i)
+      <= cut.units
+      <= most_cut(amount, whole, run, weights, i)
+  } by {
+    spec aboard = weights_aboard(run.aboard, weights)
+    parts_grow(0, amount, run.value, whole)
+    parts_grow(part_down(amount, run.value, whole), part, aboard[i], aboard.sum())
+    parts_grow(part, part_up(amount, run.value, whole), aboard[i], aboard.sum())
+  }
+}
+
 fn split_leg(part: Money, leg: Leg, weights: [Int]) -> List<Money> {
   proved require part >= 0 and leg.aboard.size == weights.size
   proved require every weight in weights { weight >= 0 }
   claim result.size == weights.size
   claim result.sum() == if has_taker(leg, weights) { part } else { 0 }
+  claim is_fair_split(result, part.units, weights_aboard(leg.aboard, weights))
   claim every i, cut in result {
     0 <= cut <= if leg.aboard[i] and weights[i] > 0 { part } else { 0 }
   }
@@ -145,11 +250,21 @@ fn add_each(edit totals: [Money], amounts: [Money]) {
   for i, amount in amounts { totals[i] += amount }
 }
 
+// Whether each part is its exact share of the amount, rounded one way or the other.
+spec fn is_fair_split(parts: [Money], amount: Int, weights: [Int]) -> Bool {
+  parts.size == weights.size and every i, weight in weights {
+    part_down(amount, weight, weights.sum())
+      <= parts[i].units
+      <= part_up(amount, weight, weights.sum())
+  }
+}
+
 // Splits an amount in proportion to the weights. If they're all zero, so is each part.
 fn split(amount: Money, weights: [Int]) -> List<Money> {
   proved require amount >= 0
   proved require every weight in weights { weight >= 0 }
   claim result.size == weights.size
+  claim is_fair_split(result, amount.units, weights)
   claim result.sum() == if weights.any(weight => weight > 0) { amount } else { 0 }
   claim every i, part in result {
     0 <= part <= if weights[i] > 0 { amount } else { 0 }
