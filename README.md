@@ -64,6 +64,7 @@ For every trip that the library settles:
 - The bonuses and guarantees on the owner's slip are the totals of those on the crew's slips. The owner's share, less each charge that the slip shows, is exactly the payout or the top-up.
 - If two such trips differ only in the owner's expenses, they have the same crew slips and carry the same loss.
 - The crew's money is divided among the runs of catch days by their value, and each run's part among those aboard in the ratio of their shares. Each of those divisions is exact but for being rounded up or down to a cent, so nobody's share is too small or too large.
+- The bonus is the agreed percentage of what's above the threshold. It's divided in the same way, evenly among the skippers aboard, and all of it is paid if there was a skipper aboard for every lot.
 - Nobody's share or bonus is more than the value of the catch made while they were aboard. Someone who was aboard for a tenth of the catch gets at most a tenth of the crew's shares, plus rounding of at most a cent for each lot.
 - Each crew member is paid their share and bonus, or their minimum if that's more, and never a negative amount. Only a skipper gets a bonus.
 - Each account repays all of the loss that was brought in, or the agreed percentage of what it has left after its expenses if that's less. What's carried is exactly what's still owed.
@@ -71,7 +72,7 @@ For every trip that the library settles:
 For any figures at all, the library's own code can't overflow or read out of range.
 
 ## What's only tested
-- Who gets each odd cent, and the size of the bonus. These are compared with a plain model on generated seasons.
+- Who gets each odd cent. This is compared with a plain model on generated seasons.
 - That good figures are accepted, and that each mistake is refused with the right reason.
 - That the routines it takes from the standard library never abort a call, and the C interface itself. A million lots with a crew of 365 take about a second.
 

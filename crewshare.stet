@@ -122,6 +122,12 @@ export fn settle(trip: Trip, agreement: Agreement, brought: Loss) -> Settlement 
     are_shares_fair(result.crew, result.split.crew.left, trip.crew, result.lots)
   }
 
+  claim if succeeds {
+    earned = bonus_earned(agreement.skipper_bonus, result.split.common.left)
+    are_bonuses_fair(result.crew, earned, trip.crew, result.lots)
+      and is_bonus_paid(result.crew, earned, trip.crew, result.lots)
+  }
+
   claim if succeeds { keeps_track_of_losses(result, brought) }
   claim if succeeds {
     recovers_as_agreed(result.split.common, brought.common, agreement.recovery_percent)
@@ -229,6 +235,28 @@ spec fn are_shares_fair(slips: [CrewSlip], pool: Money, crew: [Member], sales: [
   }
 }
 
+spec fn bonus_earned(bonus: Bonus, net: Money) -> Int {
+  max(net.units - bonus.threshold.units, 0) * bonus.percent.units / 10_000
+}
+
+// Whether each run's part of the bonus went evenly to the skippers who were aboard.
+spec fn are_bonuses_fair(slips: [CrewSlip], earned: Int, crew: [Member], sales: [Sale]) -> Bool {
+  skippers = crew.map(member => if member.is_skipper { 1 } else { 0 })
+  every i, slip in slips {
+    is_fair_part(slip.bonus.units, earned, runs_of(sales, crew), skippers, i)
+  }
+}
+
+// The owner never pays more than the bonus, and keeps none of it if each lot had a skipper aboard.
+spec fn is_bonus_paid(slips: [CrewSlip], earned: Int, crew: [Member], sales: [Sale]) -> Bool {
+  paid = slips.sum(slip => slip.bonus).units
+  was_skippered = every sale in sales {
+    any member in crew { member.is_skipper and member.was_aboard(sale.caught_on) }
+  }
+
+  if was_skippered { paid == earned } else { paid <= earned }
+}
+
 // The payout is what they earned, or their minimum if that's more.
 spec fn meets_minimum(slip: CrewSlip, member: Member) -> Bool {
   slip.days_aboard == member.stints.sum(stint => stint.last - stint.first + 1)
@@ -270,6 +298,8 @@ fn crew_slips(
       == pool + result.sum(slip => slip.bonus) + result.sum(slip => slip.guarantee)
   }
 
+  claim if succeeds { are_bonuses_fair(result, skipper_bonus.units, crew, sales) }
+  claim if succeeds { is_bonus_paid(result, skipper_bonus.units, crew, sales) }
   claim if succeeds { result.sum(slip => slip.bonus) <= skipper_bonus }
 
   legs = legs_of(sales, crew)
@@ -281,7 +311,7 @@ fn crew_slips(
   for i, member in crew {
     invariant are_slips_for(slips, crew[..i], sales)
     invariant every slip in slips { is_in_proportion(slip, pool, sales) }
-    invariant every at, slip in slips { slip.share == shares[at] }
+    invariant every at, slip in slips { slip.share == shares[at] and slip.bonus == bonuses[at] }
     invariant slips.sum(slip => slip.share) == shares[..i].sum()
     invariant slips.sum(slip => slip.bonus) == bonuses[..i].sum()
 
