@@ -64,6 +64,7 @@ For every trip that the library settles:
 - The bonuses and guarantees on the owner's slip are the totals of those on the crew's slips. The owner's share, less each charge that the slip shows, is exactly the payout or the top-up.
 - If two such trips differ only in the owner's expenses, they have the same crew slips and carry the same loss.
 - The crew's money is divided among the runs of catch days by their value, and each run's part among those aboard in the ratio of their shares. Each of those divisions is exact but for being rounded up or down to a cent, so nobody's share is too small or too large.
+- Someone who was aboard for all of a shipmate's catch gets at least as much for each share as the shipmate does, give or take a cent on each slip for each run.
 - The bonus is the agreed percentage of what's above the threshold. It's divided in the same way, evenly among the skippers aboard, and all of it is paid if there was a skipper aboard for every lot.
 - Nobody's share or bonus is more than the value of the catch made while they were aboard. Someone who was aboard for a tenth of the catch gets at most a tenth of the crew's shares, plus rounding of at most a cent for each lot.
 - Each crew member is paid their share and bonus, or their minimum if that's more, and never a negative amount. Only a skipper gets a bonus.

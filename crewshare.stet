@@ -122,6 +122,7 @@ export fn settle(trip: Trip, agreement: Agreement, brought: Loss) -> Settlement 
     are_shares_fair(result.crew, result.split.crew.left, trip.crew, result.lots)
   }
 
+  claim if succeeds { nobody_is_passed_over(result.crew, trip.crew, result.lots) }
   claim if succeeds {
     earned = bonus_earned(agreement.skipper_bonus, result.split.common.left)
     are_bonuses_fair(result.crew, earned, trip.crew, result.lots)
@@ -235,6 +236,22 @@ spec fn are_shares_fair(slips: [CrewSlip], pool: Money, crew: [Member], sales: [
   }
 }
 
+// Someone who was aboard for all of a shipmate's catch gets at least as much for each share as the
+// shipmate does, give or take a cent on each slip for each run.
+spec fn nobody_is_passed_over(slips: [CrewSlip], crew: [Member], sales: [Sale]) -> Bool {
+  cents = runs_of(sales, crew).size
+  slips.size == crew.size and every i, member in crew {
+    every j, mate in crew {
+      if every sale in sales {
+        member.was_aboard(sale.caught_on) or not mate.was_aboard(sale.caught_on)
+      } {
+        (slips[j].share.units - cents) * member.shares
+          <= (slips[i].share.units + cents) * mate.shares
+      }
+    }
+  }
+}
+
 spec fn bonus_earned(bonus: Bonus, net: Money) -> Int {
   max(net.units - bonus.threshold.units, 0) * bonus.percent.units / 10_000
 }
@@ -292,6 +309,7 @@ fn crew_slips(
   }
 
   claim if succeeds { are_shares_fair(result, pool, crew, sales) }
+  claim if succeeds { nobody_is_passed_over(result, crew, sales) }
   claim if succeeds { result.sum(slip => slip.share) == pool }
   claim if succeeds {
     result.sum(slip => slip.payout)

@@ -130,6 +130,24 @@ pub fn catch_aboard(legs: [Leg], member: Size) -> Amount {
   legs.sum(leg => if leg.aboard[member] { leg.value } else { 0 })
 }
 
+// Whether anyone who was on all of another's legs got at least as much for their weight, give or
+// take a cent each for each leg.
+spec fn keeps_ratios(totals: [Money], legs: [Leg], weights: [Int]) -> Bool {
+  totals.size == weights.size and every i in 0..weights.size {
+    every j in 0..weights.size {
+      if was_on_legs_of(legs, i, j) {
+        (totals[j].units - legs.size) * weights[i] <= (totals[i].units + legs.size) * weights[j]
+      }
+    }
+  }
+}
+
+spec fn was_on_legs_of(legs: [Leg], member: Int, mate: Int) -> Bool {
+  every leg in legs {
+    leg.aboard.get(member) == true or leg.aboard.get(mate) != true
+  }
+}
+
 // Divides an amount among the legs by the value of their catch, and each leg's part among those
 // aboard by their weights. Returns what each crew member gets. Nobody gets the part of a leg on
 // which nobody aboard has any weight.
@@ -155,6 +173,8 @@ pub fn share_out(amount: Amount, legs: [Leg], weights: [Int]) -> List<Money> {
     is_fair_part(total.units, amount.units, as_runs(legs), weights, i)
   }
 
+  claim keeps_ratios(result, legs, weights)
+
   spec runs = as_runs(legs)
   spec whole = value_of(legs)
   prove runs.sum(run => run.value) == whole
@@ -174,6 +194,7 @@ pub fn share_out(amount: Amount, legs: [Leg], weights: [Int]) -> List<Money> {
       total.units <= runs[..at].sum(run => most_cut(amount.units, whole, run, weights, i))
     }
 
+    invariant keeps_ratios(totals, legs[..at], weights)
     invariant totals.sum() <= parts[..at].sum()
     invariant if every each_leg in legs { has_taker(each_leg, weights) } {
       totals.sum() == parts[..at].sum()
@@ -183,7 +204,9 @@ pub fn share_out(amount: Amount, legs: [Leg], weights: [Int]) -> List<Money> {
 
     cuts = split_leg(parts[at], leg, weights)
     proof cuts_are_fair(cuts, parts[at].units, amount.units, whole, runs[at], weights)
+    spec before = totals
     add_each(edit totals, cuts)
+    proof ratios_add_up(before, cuts, totals, parts[at].units, legs, at, weights)
 
     // A leg adds at most its own part to the total of someone aboard, and nothing to the others.
     prove parts[at].units * value_of(legs) <= amount.units * leg.value.units + value_of(legs)
@@ -223,6 +246,44 @@ proof fn cuts_are_fair(
     parts_grow(part_down(amount, run.value, whole), part, aboard[i], aboard.sum())
     parts_grow(part, part_up(amount, run.value, whole), aboard[i], aboard.sum())
   }
+}
+
+proof fn ratios_add_up(
+  before: [Money],
+  cuts: [Money],
+  after: [Money],
+  part: Int,
+  legs: [Leg],
+  at: Int,
+  weights: [Int],
+) {
+  require 0 <= at < legs.size and part >= 0 and every weight in weights { weight >= 0 }
+  require keeps_ratios(before, legs[..at], weights)
+  require is_fair_split(cuts, part, weights_aboard(legs[at].aboard, weights))
+  require after.size == before.size and every i, total in after { total == before[i] + cuts[i] }
+  claim keeps_ratios(after, legs[..at + 1], weights)
+
+  spec aboard = weights_aboard(legs[at].aboard, weights)
+  prove every i in 0..weights.size {
+    every j in 0..weights.size {
+      if was_on_legs_of(legs[..at + 1], i, j) {
+        (after[j].units - at - 1) * weights[i] <= (after[i].units + at + 1) * weights[j]
+      }
+    }
+  } by {
+    prove was_on_legs_of(legs[..at], i, j)
+    parts_keep_ratio(part, weights[i], weights[j], aboard.sum())
+    parts_grow(0, part, aboard[i], aboard.sum())
+    prove (cuts[j].units - 1) * weights[i] <= (cuts[i].units + 1) * weights[j] by {
+      cases legs[at].aboard.get(j) == true
+    }
+  }
+}
+
+proof fn parts_keep_ratio(amount: Int, weight: Int, other: Int, whole: Int) {
+  require amount >= 0 and weight >= 0 and other >= 0
+  claim (part_up(amount, other, whole) - 1) * weight
+    <= (part_down(amount, weight, whole) + 1) * other
 }
 
 fn split_leg(part: Money, leg: Leg, weights: [Int]) -> List<Money> {
