@@ -20,21 +20,17 @@ pub data Sale { lot: LotId, caught_on: Day, weight: Kilograms, value: Amount }
 
 // Returns a sale for each lot, in the same order.
 pub fn price_lots(lots: [Lot], corrections: [Correction]) -> List<Sale> {
+  claim succeeds == are_lots_valid(lots, corrections)
   claim if succeeds { result.size == lots.size }
+  claim if succeeds {
+    result.sum(sale => sale.value).units == worth_of(lots, corrections)
+  }
+
   claim if succeeds {
     every i, lot in lots { is_sale_of(result[i], lot, corrections) }
   }
 
-  var ids = Set<LotId>()
-  for lot in lots {
-    if ids.has(lot.id) { fail Problem.duplicate_lot(lot.id) }
-    ids.add(lot.id)
-  }
-
-  if corrections.first_where(correction => not ids.has(correction.lot)) is some(stray) {
-    fail Problem.unknown_lot(stray.lot)
-  }
-
+  check_lot_ids(lots, corrections)
   changes = grams_changed(corrections)
   lots.map(lot => price_lot(lot, changes.get(lot.id) else 0))
 }
@@ -48,8 +44,61 @@ pub spec fn is_sale_of(sale: Sale, lot: Lot, corrections: [Correction]) -> Bool 
     and sale.value.units == (sale.weight.units * lot.price_per_kg.units + 500) / 1000
 }
 
+pub spec fn are_lots_valid(lots: [Lot], corrections: [Correction]) -> Bool {
+  are_lot_ids_valid(lots, corrections)
+    and every lot in lots { can_be_priced(lot, net_change(corrections, lot.id)) }
+}
+
+// Whether each lot is listed once, and each correction names one of them.
+spec fn are_lot_ids_valid(lots: [Lot], corrections: [Correction]) -> Bool {
+  (every i, lot in lots {
+    every j in 0..i { lots[j].id != lot.id }
+  })
+    and every correction in corrections {
+      any lot in lots { lot.id == correction.lot }
+    }
+}
+
+spec fn can_be_priced(lot: Lot, change: Int) -> Bool {
+  grams = lot.weight.units + change
+  lot.weight >= 0
+    and lot.price_per_kg >= 0
+    and 0 <= grams <= Int.max_value()
+    and (grams * lot.price_per_kg.units + 500) / 1000 <= max_amount.units
+}
+
+// What the lots are worth together, in cents, after their corrections.
+pub spec fn worth_of(lots: [Lot], corrections: [Correction]) -> Int {
+  lots.sum(
+    lot => ((lot.weight.units + net_change(corrections, lot.id)) * lot.price_per_kg.units + 500)
+      / 1000
+  )
+}
+
 spec fn net_change(corrections: [Correction], lot: LotId) -> Int {
   corrections.sum(correction => if correction.lot == lot { correction.change.units } else { 0 })
+}
+
+fn check_lot_ids(lots: [Lot], corrections: [Correction]) {
+  claim succeeds == are_lot_ids_valid(lots, corrections)
+
+  var ids = Set<LotId>()
+  for at, lot in lots {
+    invariant every i in 0..at {
+      every j in 0..i { lots[j].id != lots[i].id }
+    }
+
+    invariant every id: LotId {
+      ids.has(id) == any i in 0..at { lots[i].id == id }
+    }
+
+    if ids.has(lot.id) { fail Problem.duplicate_lot(lot.id) }
+    ids.add(lot.id)
+  }
+
+  if corrections.first_where(correction => not ids.has(correction.lot)) is some(stray) {
+    fail Problem.unknown_lot(stray.lot)
+  }
 }
 
 // Adds up each lot's corrections. The sums are wide so that their order can't matter.
@@ -71,6 +120,7 @@ fn grams_changed(corrections: [Correction]) -> Map<LotId, i128> {
 fn price_lot(lot: Lot, change_in_grams: i128) -> Sale {
   proved require -(1 << 120) <= change_in_grams <= 1 << 120
   claim never panics
+  claim succeeds == can_be_priced(lot, change_in_grams)
 
   if lot.price_per_kg < 0 { fail Problem.negative_price(lot.id) }
 

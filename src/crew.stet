@@ -1,7 +1,7 @@
 // Who was aboard, and when.
 
 import ./auction { Day, Sale }
-import ./money { Amount, Money }
+import ./money { Amount, Money, max_amount }
 import ./problem { MemberId, Problem }
 
 // An unbroken run of days aboard, which includes both its first and its last.
@@ -25,12 +25,40 @@ pub fn Member.was_aboard(self, day: Day) -> Bool {
   @stints.any(stint => stint.first <= day <= stint.last)
 }
 
+// Whether no stint runs backward, and no day is in two of them.
+spec fn are_stints_valid(stints: [Stint]) -> Bool {
+  (every stint in stints { stint.first <= stint.last })
+    and every day: Day { times_aboard(stints, day) <= 1 }
+}
+
+spec fn times_aboard(stints: [Stint], day: Day) -> Int {
+  stints.count(stint => stint.first <= day <= stint.last)
+}
+
 // Fails if a stint runs backward, or if two overlap, which would count a day twice.
 pub fn Member.days_aboard(self) -> Size {
+  claim succeeds == are_stints_valid(@stints)
   claim if succeeds { result == @stints.sum(stint => stint.last - stint.first + 1) }
 
   var days = 0, next_day = Int(Day.min_value())
-  for stint in @stints.sorted_by(stint => stint.first) {
+  in_order = @stints.sorted_by(stint => stint.first)
+  for at, stint in in_order {
+    invariant next_day
+      == if at == 0 { Int(Day.min_value()) } else { Int(in_order[at - 1].last) + 1 }
+    invariant every earlier in in_order[..at] { earlier.first <= earlier.last }
+    invariant every day: Day {
+      times_aboard(in_order[..at], day) <= if day < next_day { 1 } else { 0 }
+    }
+
+    // A stint that begins too early begins on a day of the one before it.
+    prove if stint.first < next_day and stint.first <= stint.last {
+      times_aboard(@stints, stint.first) >= 2
+    } by {
+      prove times_aboard(in_order[..at], stint.first) >= 1
+      prove times_aboard(in_order[..at + 1], stint.first) >= 2
+      prove times_aboard(in_order, stint.first) >= 2
+    }
+
     if not next_day <= stint.first <= stint.last { fail Problem.bad_stints(@id) }
     next_day = Int(stint.last) + 1
     days += next_day - stint.first
@@ -39,8 +67,20 @@ pub fn Member.days_aboard(self) -> Size {
   days
 }
 
+// The cents that someone is guaranteed for the trip.
+pub spec fn minimum_of(member: Member) -> Int {
+  member.daily_minimum.units * member.stints.sum(stint => stint.last - stint.first + 1)
+}
+
+pub spec fn is_minimum_valid(member: Member) -> Bool {
+  member.daily_minimum >= 0
+    and are_stints_valid(member.stints)
+    and minimum_of(member) <= max_amount.units
+}
+
 // The least that they're paid for the trip.
 pub fn Member.minimum(self) -> Amount {
+  claim succeeds == is_minimum_valid(self)
   claim if succeeds {
     result.units == @daily_minimum.units * @stints.sum(stint => stint.last - stint.first + 1)
   }
@@ -51,8 +91,19 @@ pub fn Member.minimum(self) -> Amount {
   Amount.of(Money.units(cents)) else fail Problem.too_large
 }
 
+// Whether each crew member is listed once, with shares and days aboard that make sense.
+pub spec fn is_crew_valid(crew: [Member]) -> Bool {
+  every i, member in crew {
+    member.shares >= 0
+      and are_stints_valid(member.stints)
+      and every j in 0..i { crew[j].id != member.id }
+  }
+}
+
 // Fails unless the crew list makes sense, and has someone to share each lot.
 pub fn check_crew(crew: [Member], sales: [Sale]) {
+  claim succeeds
+    == (is_crew_valid(crew) and every sale in sales { has_sharer(crew, sale.caught_on) })
   claim if succeeds {
     every member in crew { member.shares >= 0 }
   }
@@ -62,7 +113,12 @@ pub fn check_crew(crew: [Member], sales: [Sale]) {
   }
 
   var ids = Set<MemberId>()
-  for member in crew {
+  for at, member in crew {
+    invariant is_crew_valid(crew[..at])
+    invariant every id: MemberId {
+      ids.has(id) == any i in 0..at { crew[i].id == id }
+    }
+
     if ids.has(member.id) { fail Problem.duplicate_member(member.id) }
     ids.add(member.id)
     if member.shares < 0 { fail Problem.negative_shares(member.id) }

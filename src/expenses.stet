@@ -1,6 +1,6 @@
 // Puts each expense on the side of the split that the agreement gives it.
 
-import ./money { Amount, Money, add_to }
+import ./money { Amount, Money, add_to, max_amount }
 import ./problem { Category, Problem }
 
 // Who bears an expense.
@@ -45,7 +45,26 @@ pub spec fn has_one_side_each(rules: [CostRule]) -> Bool {
   }
 }
 
+// Whether each category is listed once, with one of the three sides.
+spec fn are_rules_valid(rules: [CostRule]) -> Bool {
+  every i, rule in rules {
+    rule.side <= 2 and every j in 0..i { rules[j].category != rule.category }
+  }
+}
+
+// Whether the rules give each expense a side, none is negative, and no side's total is too large.
+pub spec fn are_expenses_valid(expenses: [Expense], rules: [CostRule]) -> Bool {
+  are_rules_valid(rules)
+    and (every expense in expenses {
+      expense.amount >= 0 and any rule in rules { rule.category == expense.category }
+    })
+    and assigned_to(:common, expenses, rules) <= max_amount.units
+    and assigned_to(:crew, expenses, rules) <= max_amount.units
+    and assigned_to(:owner, expenses, rules) <= max_amount.units
+}
+
 pub fn total_costs(expenses: [Expense], rules: [CostRule]) -> Costs {
+  claim succeeds == are_expenses_valid(expenses, rules)
   claim if succeeds { has_one_side_each(rules) }
   claim if succeeds {
     result.common.units == assigned_to(:common, expenses, rules)
@@ -76,6 +95,7 @@ pub fn total_costs(expenses: [Expense], rules: [CostRule]) -> Costs {
 }
 
 fn sides_by_category(rules: [CostRule]) -> Map<Category, Side> {
+  claim succeeds == are_rules_valid(rules)
   claim if succeeds {
     every rule: CostRule {
       rules.has(rule) == (result.get(rule.category) is some(side) and Int(side) == rule.side)
@@ -83,7 +103,12 @@ fn sides_by_category(rules: [CostRule]) -> Map<Category, Side> {
   }
 
   var sides = Map<Category, Side>()
-  for rule in rules {
+  for at, rule in rules {
+    invariant are_rules_valid(rules[..at])
+    invariant every category: Category {
+      sides.has(category) == any i in 0..at { rules[i].category == category }
+    }
+
     if sides.has(rule.category) { fail Problem.duplicate_category(rule.category) }
     sides[rule.category] = Side.all.get(rule.side) else fail Problem.unknown_side(rule.category)
   }
