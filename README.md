@@ -70,11 +70,13 @@ For every trip that the library settles:
 - Each crew member is paid their share and bonus, or their minimum if that's more, and never a negative amount. Only a skipper gets a bonus.
 - Each account repays all of the loss that was brought in, or the agreed percentage of what it has left after its expenses if that's less. What's carried is exactly what's still owed.
 
-For any figures at all, the library's own code can't overflow or read out of range.
+For any figures at all:
+- A trip that has any of the mistakes in NOTES.md is never settled. A trip that has none is never refused, so long as the crew's minimums add up to at most 10^18 cents.
+- The library's own code can't overflow or read out of range.
 
 ## What's only tested
 - Who gets each odd cent. This is compared with a plain model on generated seasons.
-- That good figures are accepted, and that each mistake is refused with the right reason.
+- That a refusal gives the right reason.
 - That the routines it takes from the standard library never abort a call, and the C interface itself. A million lots with a crew of 365 take about a second.
 
 A problem's `kind` that isn't one of the header's constants is caught at run time, and aborts the process, as running out of memory does.

@@ -4,9 +4,13 @@
 // `split_by_weights` has guards that aren't proved.
 must only panic explicitly
 
-import ./src/auction { Correction, Lot, Sale, is_sale_of, price_lots, total_value }
-import ./src/crew { Member, check_crew, has_sharer }
-import ./src/expenses { CostRule, Expense, assigned_to, has_one_side_each, total_costs }
+import ./src/auction {
+  Correction, Lot, Sale, are_lots_valid, is_sale_of, price_lots, total_value, worth_of,
+}
+import ./src/crew { Member, check_crew, has_sharer, is_crew_valid, is_minimum_valid, minimum_of }
+import ./src/expenses {
+  CostRule, Expense, are_expenses_valid, assigned_to, has_one_side_each, total_costs,
+}
 import ./src/legs { catch_aboard, caught_with, is_fair_part, legs_of, runs_of, share_out }
 import ./src/money { Amount, Money, Percent, Portion, add_to, max_amount, portion_of }
 import ./src/problem { MemberId, Problem }
@@ -87,6 +91,14 @@ pub data Settlement {
 // Works out everyone's slip for one trip. `brought` is the loss that the boat's last settlement
 // carried, or zeros if there wasn't one.
 export fn settle(trip: Trip, agreement: Agreement, brought: Loss) -> Settlement fails Problem {
+  // A mistake is always refused. Good figures are always settled, unless the guarantees could come
+  // to more than can be counted.
+  claim if succeeds { are_figures_valid(trip, agreement, brought) }
+  claim if are_figures_valid(trip, agreement, brought)
+      and trip.crew.sum(member => minimum_of(member)) <= max_amount.units {
+    succeeds
+  }
+
   // Sales plus any top-up equal expenses, recovered losses and payouts.
   claim if succeeds {
     result.sales + result.owner.top_up
@@ -156,6 +168,24 @@ export fn settle(trip: Trip, agreement: Agreement, brought: Loss) -> Settlement 
   owner = owner_slip(split, costs.owner, crew)
   expenses = costs.common + costs.crew + costs.owner
   Settlement { lots, sales, expenses, split, owner, crew, carried: split.loss_after(brought) }
+}
+
+// Whether the office's figures are free of every mistake that NOTES.md lists.
+spec fn are_figures_valid(trip: Trip, agreement: Agreement, brought: Loss) -> Bool {
+  are_lots_valid(trip.lots, trip.corrections)
+    and worth_of(trip.lots, trip.corrections) <= max_amount.units
+    and are_expenses_valid(trip.expenses, agreement.cost_rules)
+    and is_crew_valid(trip.crew)
+    and (every member in trip.crew { is_minimum_valid(member) })
+    and (every lot in trip.lots {
+      any member in trip.crew { member.shares > 0 and member.was_aboard(lot.caught_on) }
+    })
+    and 0 <= agreement.owner_percent <= 100
+    and 0 <= agreement.recovery_percent <= 100
+    and 0 <= agreement.skipper_bonus.percent <= 100
+    and agreement.skipper_bonus.threshold >= 0
+    and 0 <= brought.common <= max_amount
+    and 0 <= brought.crew <= max_amount
 }
 
 // Whether the owner is charged just what the crew's slips show, and the slip's lines come to its
@@ -303,6 +333,11 @@ fn crew_slips(
     and skipper_bonus <= sales.sum(sale => sale.value)
   proved require every member in crew { member.shares >= 0 }
   proved require every sale in sales { has_sharer(crew, sale.caught_on) }
+  claim succeeds == every member in crew { is_minimum_valid(member) }
+  claim if succeeds {
+    result.sum(slip => slip.guarantee).units <= crew.sum(member => minimum_of(member))
+  }
+
   claim if succeeds { are_slips_for(result, crew, sales) }
   claim if succeeds {
     every slip in result { is_in_proportion(slip, pool, sales) }
@@ -327,6 +362,9 @@ fn crew_slips(
 
   var slips = List<CrewSlip>()
   for i, member in crew {
+    invariant every earlier in crew[..i] { is_minimum_valid(earlier) }
+    invariant slips.sum(slip => slip.guarantee).units
+      <= crew[..i].sum(earlier => minimum_of(earlier))
     invariant are_slips_for(slips, crew[..i], sales)
     invariant every slip in slips { is_in_proportion(slip, pool, sales) }
     invariant every at, slip in slips { slip.share == shares[at] and slip.bonus == bonuses[at] }
@@ -351,7 +389,8 @@ fn crew_slips(
 
 fn owner_slip(split: Split, expenses: Amount, crew: [CrewSlip]) -> OwnerSlip {
   proved require 0 <= crew.sum(slip => slip.bonus) <= max_amount
-  proved require every slip in crew { slip.bonus >= 0 }
+  proved require every slip in crew { slip.bonus >= 0 and slip.guarantee >= 0 }
+  claim succeeds == (crew.sum(slip => slip.guarantee) <= max_amount)
 
   var guarantees: Amount = 0
   for slip in crew { guarantees = add_to(guarantees, slip.guarantee) }

@@ -185,6 +185,15 @@ test "a bonus that's out of range is refused" {
   expect settle(trip_of([1], []), agreement, no_loss) fails :negative_threshold
 }
 
+test "each total may be as much as 10^18 cents, all on the same trip" {
+  most = Money.units(1_000_000_000_000_000_000)
+  var trip = trip_of([most], [(fuel, most), (food, most), (repairs, most)])
+  trip.crew[1] = Member { ..hand(2, 100, 1, 1), daily_minimum: most }
+  settled = settle(trip, usual, Loss { common: most, crew: 0 })
+  expect settled.owner.top_up == most + most + most and settled.payouts() == [0, most, 0]
+  expect settled.carried == Loss { common: most, crew: most }
+}
+
 test "any figures at all are settled or refused with a reason" (
   trip: Trip,
   agreement: Agreement,
