@@ -72,6 +72,7 @@ For every trip that the library settles:
 
 For any figures at all:
 - A trip that has any of the mistakes in NOTES.md is never settled. A trip that has none is never refused, so long as the crew's minimums add up to at most 10^18 cents.
+- Changing the owner's expenses can't get a trip refused, unless one of them is negative or they add up to more than 10^18 cents.
 - The library's own code can't overflow or read out of range.
 
 ## What's only tested

@@ -1,7 +1,10 @@
 // Rules that compare two settlements.
 
 import ./crewshare { Agreement, Trip, settle }
-import ./src/expenses { CostRule, Expense, Side, assigned_to, has_one_side_each }
+import ./src/expenses {
+  CostRule, Expense, Side, are_expenses_valid, assigned_to, has_one_side_each,
+}
+import ./src/money { max_amount }
 import ./src/split { Loss }
 
 // Add, remove or change any expenses that are the owner's, and every crew slip stays the same. So
@@ -29,6 +32,31 @@ pub proof fn owner_expenses_never_touch_the_crew(
     if settle(Trip { ..trip, expenses: other_expenses }, agreement, brought) returns other {
       prove one.split == other.split
     }
+  }
+}
+
+// Nor can the owner's expenses get a trip refused, which would stop the crew's pay altogether. They
+// only have to be figures that can be counted.
+pub proof fn owner_expenses_never_get_a_trip_refused(
+  trip: Trip,
+  other_expenses: List<Expense>,
+  agreement: Agreement,
+  brought: Loss,
+) {
+  require not_the_owners(trip.expenses, agreement) == not_the_owners(other_expenses, agreement)
+  require every expense in other_expenses { expense.amount >= 0 }
+  require assigned_to(:owner, other_expenses, agreement.cost_rules) <= max_amount.units
+
+  claim if settle(trip, agreement, brought) succeeds {
+    settle(Trip { ..trip, expenses: other_expenses }, agreement, brought) succeeds
+  }
+
+  leaving_out_the_owners(trip.expenses, agreement, :common)
+  leaving_out_the_owners(trip.expenses, agreement, :crew)
+  leaving_out_the_owners(other_expenses, agreement, :common)
+  leaving_out_the_owners(other_expenses, agreement, :crew)
+  if settle(trip, agreement, brought) succeeds {
+    prove are_expenses_valid(other_expenses, agreement.cost_rules)
   }
 }
 
