@@ -43,9 +43,6 @@ pub fn Member.days_aboard(self) -> Size {
   var days = 0, next_day = Int(Day.min_value())
   in_order = @stints.sorted_by(stint => stint.first)
   for at, stint in in_order {
-    invariant next_day
-      == if at == 0 { Int(Day.min_value()) } else { Int(in_order[at - 1].last) + 1 }
-    invariant every earlier in in_order[..at] { earlier.first <= earlier.last }
     invariant every day: Day {
       times_aboard(in_order[..at], day) <= if day < next_day { 1 } else { 0 }
     }
@@ -56,7 +53,6 @@ pub fn Member.days_aboard(self) -> Size {
     } by {
       prove times_aboard(in_order[..at], stint.first) >= 1
       prove times_aboard(in_order[..at + 1], stint.first) >= 2
-      prove times_aboard(in_order, stint.first) >= 2
     }
 
     if not next_day <= stint.first <= stint.last { fail Problem.bad_stints(@id) }
@@ -114,7 +110,6 @@ pub fn check_crew(crew: [Member], sales: [Sale]) {
 
   var ids = Set<MemberId>()
   for at, member in crew {
-    invariant is_crew_valid(crew[..at])
     invariant every id: MemberId {
       ids.has(id) == any i in 0..at { crew[i].id == id }
     }

@@ -104,7 +104,6 @@ fn sides_by_category(rules: [CostRule]) -> Map<Category, Side> {
 
   var sides = Map<Category, Side>()
   for at, rule in rules {
-    invariant are_rules_valid(rules[..at])
     invariant every category: Category {
       sides.has(category) == any i in 0..at { rules[i].category == category }
     }

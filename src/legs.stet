@@ -242,7 +242,6 @@ proof fn cuts_are_fair(
       <= most_cut(amount, whole, run, weights, i)
   } by {
     spec aboard = weights_aboard(run.aboard, weights)
-    parts_grow(0, amount, run.value, whole)
     parts_grow(part_down(amount, run.value, whole), part, aboard[i], aboard.sum())
     parts_grow(part, part_up(amount, run.value, whole), aboard[i], aboard.sum())
   }
@@ -271,7 +270,6 @@ proof fn ratios_add_up(
       }
     }
   } by {
-    prove was_on_legs_of(legs[..at], i, j)
     parts_keep_ratio(part, weights[i], weights[j], aboard.sum())
     parts_grow(0, part, aboard[i], aboard.sum())
     prove (cuts[j].units - 1) * weights[i] <= (cuts[i].units + 1) * weights[j] by {
