@@ -3,6 +3,8 @@
 // A leg is a part of the trip in which the same people were aboard for each catch. Sharing by leg,
 // and not by lot, keeps rounding to a cent or two however many lots there are.
 
+part proofs/legs
+
 import ./auction { Day, Sale }
 import ./crew { Member }
 import ./money { Amount, Money, max_amount }
@@ -79,12 +81,6 @@ spec fn part_down(amount: Int, weight: Int, whole: Int) -> Int {
 
 spec fn part_up(amount: Int, weight: Int, whole: Int) -> Int {
   if whole > 0 { (amount * weight + whole - 1) / whole } else { 0 }
-}
-
-proof fn parts_grow(less: Int, more: Int, weight: Int, whole: Int) {
-  require 0 <= less <= more and weight >= 0
-  claim 0 <= part_down(less, weight, whole) <= part_down(more, weight, whole)
-  claim part_up(less, weight, whole) <= part_up(more, weight, whole)
 }
 
 // Returns the legs in the order of their days.
@@ -222,66 +218,6 @@ pub fn share_out(amount: Amount, legs: [Leg], weights: [Int]) -> List<Money> {
   }
 
   totals
-}
-
-// A fair split of a run's fair part is within that run's least and most cuts.
-proof fn cuts_are_fair(
-  cuts: [Money],
-  part: Int,
-  amount: Int,
-  whole: Int,
-  run: Run,
-  weights: [Int],
-) {
-  require amount >= 0 and run.value >= 0 and every weight in weights { weight >= 0 }
-  require part_down(amount, run.value, whole) <= part <= part_up(amount, run.value, whole)
-  require is_fair_split(cuts, part, weights_aboard(run.aboard, weights))
-  claim every i, cut in cuts {
-    least_cut(amount, whole, run, weights, i)
-      <= cut.units
-      <= most_cut(amount, whole, run, weights, i)
-  } by {
-    spec aboard = weights_aboard(run.aboard, weights)
-    parts_grow(part_down(amount, run.value, whole), part, aboard[i], aboard.sum())
-    parts_grow(part, part_up(amount, run.value, whole), aboard[i], aboard.sum())
-  }
-}
-
-proof fn ratios_add_up(
-  before: [Money],
-  cuts: [Money],
-  after: [Money],
-  part: Int,
-  legs: [Leg],
-  at: Int,
-  weights: [Int],
-) {
-  require 0 <= at < legs.size and part >= 0 and every weight in weights { weight >= 0 }
-  require keeps_ratios(before, legs[..at], weights)
-  require is_fair_split(cuts, part, weights_aboard(legs[at].aboard, weights))
-  require after.size == before.size and every i, total in after { total == before[i] + cuts[i] }
-  claim keeps_ratios(after, legs[..at + 1], weights)
-
-  spec aboard = weights_aboard(legs[at].aboard, weights)
-  prove every i in 0..weights.size {
-    every j in 0..weights.size {
-      if was_on_legs_of(legs[..at + 1], i, j) {
-        (after[j].units - at - 1) * weights[i] <= (after[i].units + at + 1) * weights[j]
-      }
-    }
-  } by {
-    parts_keep_ratio(part, weights[i], weights[j], aboard.sum())
-    parts_grow(0, part, aboard[i], aboard.sum())
-    prove (cuts[j].units - 1) * weights[i] <= (cuts[i].units + 1) * weights[j] by {
-      cases legs[at].aboard.get(j) == true
-    }
-  }
-}
-
-proof fn parts_keep_ratio(amount: Int, weight: Int, other: Int, whole: Int) {
-  require amount >= 0 and weight >= 0 and other >= 0
-  claim (part_up(amount, other, whole) - 1) * weight
-    <= (part_down(amount, weight, whole) + 1) * other
 }
 
 fn split_leg(part: Money, leg: Leg, weights: [Int]) -> List<Money> {
