@@ -93,7 +93,10 @@ pub data Settlement {
 export fn settle(trip: Trip, agreement: Agreement, brought: Loss) -> Settlement fails Problem {
   // A mistake is always refused. Good figures are always settled, unless the guarantees could come
   // to more than can be counted.
-  claim if succeeds { are_figures_valid(trip, agreement, brought) }
+  claim if succeeds {
+    are_figures_valid(trip, agreement, brought) and result.owner.guarantees <= max_amount
+  }
+
   claim if are_figures_valid(trip, agreement, brought)
       and trip.crew.sum(member => minimum_of(member)) <= max_amount.units {
     succeeds
