@@ -23,10 +23,11 @@ SPEC.md leaves these open. Each says what the library does until the owner decid
 - An expense whose category isn't in the agreement is refused, as is a negative one. So take a refund off its expense first.
 - A cost rule whose side isn't one of the three is refused, even if no expense is in its category.
 - A lot is refused if nobody with a share was aboard on its day.
-- Both the first and the last day of a stint count as whole days aboard. Someone may leave and rejoin, but stints that overlap are refused.
+- Both the first and the last day of a stint count as whole days aboard. Someone may leave and rejoin, but stints that overlap or run backward are refused.
 - Someone with no shares, such as a trainee, is paid just their minimum. An owner who fishes is listed in the crew too, and gets both slips.
 - A minimum is the daily figure times the days aboard, and is compared with the whole trip's share and bonus together.
 - The bonus is a percentage of what the common account has left above the threshold. It's spread over the catch as shares are, and skippers who were aboard together divide it evenly. The part for catch made with no skipper aboard stays with the owner.
 - A loss bears no interest and never expires. The crew's loss belongs to the boat's crew as a whole, and doesn't follow someone who leaves.
 - A lot, a crew member or a category that's listed twice is refused.
-- The sales, each side's expenses, each loss that's brought in, each minimum and the total of the guarantees may be at most 10^18 cents, so that every sum fits in 64 bits.
+- A negative price, number of shares, minimum, threshold or loss is refused. So is a weight that's negative before or after its corrections, and a percentage that isn't from 0 to 100.
+- The sales, each side's expenses, each loss that's brought in, each minimum and the total of the guarantees may be at most 10^18 cents, so that every sum fits in 64 bits. A corrected weight has to fit too. Anything larger is refused, including a loss that earlier trips have carried past the limit.

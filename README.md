@@ -58,14 +58,14 @@ For a fuller caller, build hosts/c/office.c in the same way. It settles a poor t
 NOTES.md has the smaller rules, such as rounding, and the questions that are still open.
 
 ## What's proved
-For every trip that the library settles:
+For every trip that the library settles, with a crew of any size:
 - Sales plus the owner's top-up equal expenses, recovered losses and payouts, to the cent. The sales are the corrected lots' values, and the expenses are all those that were passed in.
 - Each expense comes off the side that the agreement names, the owner's share is the agreed percentage, and the crew's shares add up to all that their account left.
 - The bonuses and guarantees on the owner's slip are the totals of those on the crew's slips. The owner's share, less each charge that the slip shows, is exactly the payout or the top-up.
 - If two such trips differ only in the owner's expenses, they have the same crew slips and carry the same loss.
-- The crew's money is divided among the runs of catch days by their value, and each run's part among those aboard in the ratio of their shares. Each of those divisions is exact but for being rounded up or down to a cent, so nobody's share is too small or too large.
+- The crew's money is divided by value among the *runs* of catch days with the same people aboard, and each run's part among those people in the ratio of their shares. Nobody gets less than if each of those divisions were rounded down to a cent, or more than if each were rounded up.
 - Someone who was aboard for all of a shipmate's catch gets at least as much for each share as the shipmate does, give or take a cent on each slip for each run.
-- The bonus is the agreed percentage of what's above the threshold. It's divided in the same way, evenly among the skippers aboard, and all of it is paid if there was a skipper aboard for every lot.
+- The bonus is the agreed percentage of what the common account has left above the threshold. It's divided in the same way, evenly among the skippers aboard, and all of it is paid if there was a skipper aboard for every lot.
 - Nobody's share or bonus is more than the value of the catch made while they were aboard. Someone who was aboard for a tenth of the catch gets at most a tenth of the crew's shares, plus rounding of at most a cent for each lot.
 - Each crew member is paid their share and bonus, or their minimum if that's more, and never a negative amount. Only a skipper gets a bonus.
 - Each account repays all of the loss that was brought in, or the agreed percentage of what it has left after its expenses if that's less. What's carried is exactly what's still owed.
@@ -75,9 +75,14 @@ For any figures at all:
 - Changing the owner's expenses can't get a trip refused, unless one of them is negative or they add up to more than 10^18 cents.
 - The library's own code can't overflow or read out of range.
 
-## What's only tested
-- Who gets each odd cent. This is compared with a plain model on generated seasons.
-- That a refusal gives the right reason.
-- That the routines it takes from the standard library never abort a call, and the C interface itself. A million lots with a crew of 365 take about a second.
+The proofs are about one call that returns, or compare two. They rely on what the standard library claims of its routines, and stop at the C interface. Passing each settlement's `carried` to the next trip, once, is up to the office.
 
-A problem's `kind` that isn't one of the header's constants is caught at run time, and aborts the process, as running out of memory does.
+## What's only tested
+- Who gets each odd cent. Every slip is compared to the cent with a plain model, on generated seasons with up to 40 crew.
+- That a refusal gives the right reason.
+- That the routines it takes from the standard library never abort a call.
+- The C interface, including that each `side` that isn't one of the header's constants is refused.
+- Speed. A million lots with a crew of 365 take about a second.
+
+## What's checked at run time, or not at all
+Running out of memory aborts the process. So does passing `crewshare_explain` a problem that you made yourself, if its `kind` isn't one of the header's constants. Nothing checks that a list's pointer and size are true, or that a `bool` holds 0 or 1.
