@@ -52,7 +52,6 @@ pub fn Member.days_aboard(self) -> Size {
       times_aboard(@stints, stint.first) >= 2
     } by {
       prove times_aboard(in_order[..at], stint.first) >= 1
-      prove times_aboard(in_order[..at + 1], stint.first) >= 2
     }
 
     if not next_day <= stint.first <= stint.last { fail Problem.bad_stints(@id) }

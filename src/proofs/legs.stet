@@ -20,6 +20,8 @@ proof fn cuts_are_fair(
       <= most_cut(amount, whole, run, weights, i)
   } by {
     spec aboard = weights_aboard(run.aboard, weights)
+
+    // A larger part never makes a smaller cut, so the part's bounds carry over to each cut.
     parts_grow(part_down(amount, run.value, whole), part, aboard[i], aboard.sum())
     parts_grow(part, part_up(amount, run.value, whole), aboard[i], aboard.sum())
   }
