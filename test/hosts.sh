@@ -11,6 +11,12 @@ if grep 'settle may stop: tests' dist/c/crewshare.h; then
   exit 1
 fi
 
+# The header has to give full recovery as the number that C writes.
+if ! grep -B2 ' recovery_percent;' dist/c/crewshare.h | grep -qw 10000; then
+  echo "The header doesn't say that full recovery is 10000." >&2
+  exit 1
+fi
+
 compile() {
   cc -O2 -Wall -Wextra -Werror -iquote dist/c "hosts/c/$1.c" dist/c/libcrewshare.a -pthread -o "dist/$1"
 }
