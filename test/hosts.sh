@@ -11,6 +11,8 @@ if grep 'settle may stop: tests' dist/c/crewshare.h; then
   exit 1
 fi
 
+awk -f test/units.awk dist/c/crewshare.h >&2
+
 # The header has to give full recovery as the number that C writes.
 if ! grep -B2 ' recovery_percent;' dist/c/crewshare.h | grep -qw 10000; then
   echo "The header doesn't say that full recovery is 10000." >&2
