@@ -26,20 +26,27 @@ pub data Trip {
 
 // The owner pays the skipper this percentage of what the common account has left above the
 // threshold. Leave both 0 for no bonus.
-pub data Bonus { percent: Percent, threshold: Money }
+pub data Bonus {
+  // In C, it's in hundredths of a percent, so 500 is 5%.
+  percent: Percent,
+  // In C, it's in cents.
+  threshold: Money,
+}
 
 // A boat's sharing agreement.
 pub data Agreement {
-  // The owner's part of what's left after the common costs. The crew gets the rest.
+  // The owner's part of what's left after the common costs. The crew gets the rest. In C, it's in
+  // hundredths of a percent, so 4000 is 40%.
   owner_percent: Percent,
-  // The most that earlier losses may take of what an account has left after its expenses. With
-  // 100 they're recovered as soon as possible, and with 0 never.
+  // The most that earlier losses may take of what an account has left after its expenses. In C,
+  // it's in hundredths of a percent, so 10000 recovers them as soon as possible, and 0 never does.
   recovery_percent: Percent,
   skipper_bonus: Bonus,
   // Who pays for each category of expense.
   cost_rules: List<CostRule>,
 }
 
+// What one crew member is owed. In C, its money is in cents.
 pub data CrewSlip {
   member: MemberId,
   days_aboard: Int,
@@ -55,7 +62,8 @@ pub data CrewSlip {
   payout: Money,
 }
 
-// The owner's share, less all that's charged to it, is a payout or else a top-up.
+// The owner's share, less all that's charged to it, is a payout or else a top-up. In C, it's all in
+// cents.
 pub data OwnerSlip {
   share: Money,
   expenses: Money,
@@ -73,6 +81,7 @@ pub data OwnerSlip {
   recovered: Money,
 }
 
+// Everything that was worked out for one trip. In C, its money is in cents.
 pub data Settlement {
   // Each lot after its corrections, in the order given.
   lots: List<Sale>,

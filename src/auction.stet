@@ -10,12 +10,21 @@ pub type Day = i32
 pub type Kilograms = Decimal(3)
 
 // One lot, as the auction sold it.
-pub data Lot { id: LotId, caught_on: Day, weight: Kilograms, price_per_kg: Money }
+pub data Lot {
+  id: LotId,
+  // A day number, counted as the crew's stints are.
+  caught_on: Day,
+  // In C, it's in grams.
+  weight: Kilograms,
+  // In C, it's in cents.
+  price_per_kg: Money,
+}
 
-// A change to a lot's weight, which is negative if the lot weighed less than it was sold as.
+// A change to a lot's weight, which is negative if the lot weighed less than it was sold as. In C,
+// it's in grams.
 pub data Correction { lot: LotId, change: Kilograms }
 
-// One lot after its corrections.
+// One lot after its corrections, with its own day number. In C, it's in grams and cents.
 pub data Sale { lot: LotId, caught_on: Day, weight: Kilograms, value: Amount }
 
 // Returns a sale for each lot, in the same order.

@@ -4,7 +4,9 @@ import ./auction { Day, Sale }
 import ./money { Amount, Money, max_amount }
 import ./problem { MemberId, Problem }
 
-// An unbroken run of days aboard, which includes both its first and its last.
+// An unbroken run of days aboard, which includes both its first and its last. Each is a day number,
+// in any numbering that goes up by one each day. A date like 20270131 won't do, since a stint into
+// February would count 69 days too many.
 pub data Stint { first: Day, last: Day }
 
 pub data Member {
@@ -13,7 +15,8 @@ pub data Member {
   is_skipper: Bool,
   // Only the ratios matter, so a full share may be 100 and a half share 50.
   shares: Int,
-  // The least that they're paid for each day aboard, taken over the whole trip. It may be 0.
+  // The least that they're paid for each day aboard, taken over the whole trip. It may be 0. In C,
+  // it's in cents.
   daily_minimum: Money,
   // These may come in any order, but mustn't overlap.
   stints: List<Stint>,

@@ -27,6 +27,7 @@ pub fn CostRule.new(category: Category, side: Side) -> CostRule {
   CostRule { category, side: u8(Int(side)) }
 }
 
+// One of the trip's bills. In C, its amount is in cents.
 pub data Expense { category: Category, amount: Money }
 
 // A trip's expenses, added up for each side.

@@ -5,10 +5,10 @@ import ./money { Amount, Money, Portion, max_amount, portion_of }
 import ./problem { Problem }
 
 // What the owner has advanced on poor trips, and not yet had back. There are two balances so that
-// each is recovered from the side whose expenses it paid.
+// each is recovered from the side whose expenses it paid. In C, they're in cents.
 pub data Loss { common: Money, crew: Money }
 
-// What happened to a sum of money that had expenses to pay.
+// What happened to a sum of money that had expenses to pay. In C, it's all in cents.
 pub data Account {
   // What there was to begin with.
   income: Amount,
@@ -21,6 +21,7 @@ pub data Account {
   left: Amount,
 }
 
+// How the sales were divided. In C, it's all in cents.
 pub data Split {
   // The sales, less the common expenses and loss.
   common: Account,
