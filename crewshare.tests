@@ -122,6 +122,15 @@ test "a loss or a recovery that's out of range is refused" {
   expect settle(trip, Agreement { ..usual, recovery_percent: 101 }, no_loss) fails :bad_percent
 }
 
+test "a trip that would carry a loss past the limit is refused, and not every trip after it" {
+  at_limit = Loss { common: max_amount, crew: max_amount }
+  expect settle(trip_of([], [(each(fuel, food), 0.01)]), usual, at_limit) fails :too_large
+
+  // The loss that the office still holds is good for any trip that doesn't add to it.
+  expect settle(trip_of([], [(repairs, 5)]), usual, at_limit).carried == at_limit
+  expect settle(trip_of([100], [(fuel, 40)]), usual, at_limit).owner.recovered == 60
+}
+
 test "the owner makes a share up to the minimum for the days aboard" {
   var trip = trip_of([2000], [])
   trip.crew[0].daily_minimum = 100
