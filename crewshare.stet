@@ -153,6 +153,8 @@ export fn settle(trip: Trip, agreement: Agreement, brought: Loss) -> Settlement 
       and is_bonus_paid(result.crew, earned, trip.crew, result.lots)
   }
 
+  // What's carried can always be brought to the next trip.
+  claim if succeeds { is_loss_valid(result.carried) }
   claim if succeeds { keeps_track_of_losses(result, brought) }
   claim if succeeds {
     recovers_as_agreed(result.split.common, brought.common, agreement.recovery_percent)
@@ -196,8 +198,11 @@ spec fn are_figures_valid(trip: Trip, agreement: Agreement, brought: Loss) -> Bo
     and 0 <= agreement.recovery_percent <= 100
     and 0 <= agreement.skipper_bonus.percent <= 100
     and agreement.skipper_bonus.threshold >= 0
-    and 0 <= brought.common <= max_amount
-    and 0 <= brought.crew <= max_amount
+    and is_loss_valid(brought)
+}
+
+spec fn is_loss_valid(loss: Loss) -> Bool {
+  0 <= loss.common <= max_amount and 0 <= loss.crew <= max_amount
 }
 
 // Whether the owner is charged just what the crew's slips show, and the slip's lines come to its
