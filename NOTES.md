@@ -30,4 +30,4 @@ SPEC.md leaves these open. Each says what the library does until the owner decid
 - A loss bears no interest and never expires. The crew's loss belongs to the boat's crew as a whole, and doesn't follow someone who leaves.
 - A lot, a crew member or a category that's listed twice is refused.
 - A negative price, number of shares, minimum, threshold or loss is refused. So is a weight that's negative before or after its corrections, and a percentage that isn't from 0 to 100.
-- The sales, each side's expenses, each loss that's brought in, each minimum and the total of the guarantees may be at most 10^18 cents, so that every sum fits in 64 bits. A corrected weight has to fit too. Anything larger is refused, including a loss that earlier trips have carried past the limit.
+- The sales, each side's expenses, each loss that's brought in or carried on, each minimum and the total of the guarantees may be at most 10^18 cents, so that every sum fits in 64 bits. A corrected weight has to fit too. Anything larger is refused.

@@ -68,7 +68,7 @@ For every trip that the library settles, with a crew of any size:
 - The bonus is the agreed percentage of what the common account has left above the threshold. It's divided in the same way, evenly among the skippers aboard, and all of it is paid if there was a skipper aboard for every lot.
 - Nobody's share or bonus is more than the value of the catch made while they were aboard. Someone who was aboard for a tenth of the catch gets at most a tenth of the crew's shares, plus rounding of at most a cent for each lot.
 - Each crew member is paid their share and bonus, or their minimum if that's more, and never a negative amount. Only a skipper gets a bonus.
-- Each account repays all of the loss that was brought in, or the agreed percentage of what it has left after its expenses if that's less. What's carried is exactly what's still owed.
+- Each account repays all of the loss that was brought in, or the agreed percentage of what it has left after its expenses if that's less. What's carried is exactly what's still owed, and is never too large to bring to the next trip.
 
 For any figures at all:
 - A trip that has any of the mistakes in NOTES.md is never settled. A trip that has none is never refused, so long as the crew's minimums add up to at most 10^18 cents.

@@ -199,10 +199,23 @@ spec fn are_figures_valid(trip: Trip, agreement: Agreement, brought: Loss) -> Bo
     and 0 <= agreement.skipper_bonus.percent <= 100
     and agreement.skipper_bonus.threshold >= 0
     and is_loss_valid(brought)
+    and has_room_for_shortfalls(trip, agreement, brought)
 }
 
 spec fn is_loss_valid(loss: Loss) -> Bool {
   0 <= loss.common <= max_amount and 0 <= loss.crew <= max_amount
+}
+
+// Whether each loss stays within the limit when the expenses that its account can't cover are
+// added.
+spec fn has_room_for_shortfalls(trip: Trip, agreement: Agreement, brought: Loss) -> Bool {
+  (expenses, rules) = (trip.expenses, agreement.cost_rules)
+  balance = worth_of(trip.lots, trip.corrections) - assigned_to(:common, expenses, rules)
+  surplus = max(balance, 0)
+  net = surplus - min(brought.common.units, surplus * agreement.recovery_percent.units / 10_000)
+  crew_income = net - net * agreement.owner_percent.units / 10_000
+  brought.common.units - balance <= max_amount.units
+    and brought.crew.units + assigned_to(:crew, expenses, rules) - crew_income <= max_amount.units
 }
 
 // Whether the owner is charged just what the crew's slips show, and the slip's lines come to its

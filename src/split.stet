@@ -1,7 +1,7 @@
 // Divides a trip's sales between the owner and the crew as a whole. The owner's expenses are never
 // passed to this module, so they can't change what the crew gets, now or through a carried loss.
 
-import ./money { Amount, Money, Portion, max_amount, portion_of }
+import ./money { Amount, Money, Portion, add_to, max_amount, portion_of }
 import ./problem { Problem }
 
 // What the owner has advanced on poor trips, and not yet had back. There are two balances so that
@@ -59,12 +59,13 @@ fn pay_from(income: Amount, charges: Charges, recovery_portion: Portion) -> Acco
   Account { income, expenses: charges.expenses, shortfall, recovered, left: surplus - recovered }
 }
 
-// The loss to carry to the next trip, given the one that was brought to this.
+// The loss to carry to the next trip, given the one that was brought to this. It fails if the
+// next trip would have to refuse that loss.
 pub fn Split.loss_after(self, brought: Loss) -> Loss {
   proved require 0 <= brought.common <= max_amount and 0 <= brought.crew <= max_amount
 
   Loss {
-    common: brought.common - @common.recovered + @common.shortfall,
-    crew: brought.crew - @crew.recovered + @crew.shortfall,
+    common: add_to(@common.shortfall, brought.common - @common.recovered),
+    crew: add_to(@crew.shortfall, brought.crew - @crew.recovered),
   }
 }
