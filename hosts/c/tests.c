@@ -4,6 +4,7 @@
 #include <stdio.h>
 #include <stdlib.h>
 #include <string.h>
+#include <time.h>
 
 #define CHECK(condition) \
   do { \
@@ -198,6 +199,37 @@ static void test_large_trip(void) {
   crewshare_drop_Settlement(&settled);
 }
 
+enum { YEAR = 365, HANDS = 100, MANY_LOTS = 200000 };
+
+// The processor time that it takes to settle a year's catch.
+static clock_t time_to_settle(size_t lot_count, crewshare_Member *crew, size_t crew_size) {
+  static crewshare_Lot lots[MANY_LOTS];
+  for (size_t i = 0; i < lot_count; i++) {
+    lots[i] = (crewshare_Lot){.id = i, .caught_on = i % YEAR, .weight = 41000, .price_per_kg = 333};
+  }
+
+  Books books = {.trip = {.lots = {lots, lot_count, 0}, .crew = {crew, crew_size, 0}}};
+  clock_t start = clock();
+  crewshare_Settlement settled = settle(&books);
+  clock_t spent = clock() - start;
+  crewshare_drop_Settlement(&settled);
+  return spent;
+}
+
+// An office that keeps a daily muster has a stint for each day aboard.
+static void test_daily_stints(void) {
+  static crewshare_Stint days[YEAR], year = {.first = 0, .last = YEAR - 1};
+  for (int day = 0; day < YEAR; day++) days[day] = (crewshare_Stint){.first = day, .last = day};
+
+  crewshare_Member daily[HANDS], yearly[HANDS];
+  for (int i = 0; i < HANDS; i++) {
+    daily[i] = (crewshare_Member){.id = i, .shares = 100, .stints = {days, YEAR, 0}};
+    yearly[i] = (crewshare_Member){.id = i, .shares = 100, .stints = {&year, 1, 0}};
+  }
+
+  CHECK(time_to_settle(MANY_LOTS, daily, HANDS) < 4 * time_to_settle(MANY_LOTS, yearly, HANDS));
+}
+
 int main(void) {
   test_slips();
   test_empty_books();
@@ -205,5 +237,6 @@ int main(void) {
   test_unknown_sides();
   test_extremes();
   test_large_trip();
+  test_daily_stints();
   puts("The C tests passed.");
 }
