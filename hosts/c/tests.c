@@ -230,6 +230,36 @@ static void test_daily_stints(void) {
   CHECK(time_to_settle(MANY_LOTS, daily, HANDS) < 4 * time_to_settle(MANY_LOTS, yearly, HANDS));
 }
 
+// However the crew is listed, its cost should add to the cost of the lots, and not multiply it.
+// Each of these lists has 7,300 stints, shared among a few hands or many.
+static void test_lots_and_crew_add_up(void) {
+  enum { STINTS = 7300 };
+  static crewshare_Stint stints[STINTS], year = {.first = 0, .last = YEAR - 1};
+  static crewshare_Member crew[STINTS];
+  crewshare_Member lone_hand = {.shares = 100, .stints = {&year, 1, 0}};
+  clock_t for_lots = time_to_settle(MANY_LOTS, &lone_hand, 1);
+
+  const int crew_sizes[] = {1, 20, 365, STINTS};
+  for (size_t choice = 0; choice < sizeof crew_sizes / sizeof *crew_sizes; choice++) {
+    for (int is_reversed = 0; is_reversed <= 1; is_reversed++) {
+      // The days run up to the end of the year of the catch, so a search finds those first or last.
+      for (int i = 0; i < STINTS; i++) {
+        int day = YEAR - 1 - (is_reversed ? i : STINTS - 1 - i);
+        stints[i] = (crewshare_Stint){.first = day, .last = day};
+      }
+
+      const int size = crew_sizes[choice], each = STINTS / size;
+      for (int i = 0; i < size; i++) {
+        crewshare_StintList own = {&stints[i * each], each, 0};
+        crew[i] = (crewshare_Member){.id = i, .shares = 100, .stints = own};
+      }
+
+      clock_t for_crew = time_to_settle(YEAR, crew, size);
+      CHECK(time_to_settle(MANY_LOTS, crew, size) < 4 * (for_lots + for_crew));
+    }
+  }
+}
+
 int main(void) {
   test_slips();
   test_empty_books();
@@ -238,5 +268,6 @@ int main(void) {
   test_extremes();
   test_large_trip();
   test_daily_stints();
+  test_lots_and_crew_add_up();
   puts("The C tests passed.");
 }
