@@ -82,7 +82,7 @@ The proofs are about one call that returns, or compare two. They rely on what th
 - That a refusal gives the right reason.
 - That the routines it takes from the standard library never abort a call.
 - The C interface, including that each `side` that isn't one of the header's constants is refused.
-- Speed. A million lots with a crew of 365 take about a second.
+- Speed. A year's trip with a million lots and a crew of 365 takes under a second, even with a stint for each day aboard. Time grows with the lots, and with the days of catch times the crew's stints.
 
 ## What's checked at run time, or not at all
 Running out of memory aborts the process. So does passing `crewshare_explain` a problem that you made yourself, if its `kind` isn't one of the header's constants. Nothing checks that a list's pointer and size are true, or that a `bool` holds 0 or 1.

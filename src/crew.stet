@@ -122,9 +122,14 @@ pub fn check_crew(crew: [Member], sales: [Sale]) {
     _ = member.days_aboard()
   }
 
-  // This is most likely a wrong date, and to carry on would give the crew's part to someone else.
-  if sales.first_where(sale => not has_sharer(crew, sale.caught_on)) is some(sale) {
-    fail Problem.nobody_aboard(sale.lot)
+  // Finding a sharer may search every stint, so it's only done once for each day.
+  var shared_days = Set<Day>()
+  for sale in sales {
+    if shared_days.has(sale.caught_on) { continue }
+
+    // This is most likely a wrong date, and to carry on would give the crew's part to someone else.
+    if not has_sharer(crew, sale.caught_on) { fail Problem.nobody_aboard(sale.lot) }
+    shared_days.add(sale.caught_on)
   }
 }
 

@@ -104,6 +104,12 @@ pub fn legs_of(sales: [Sale], crew: [Member]) -> List<Leg> {
       caught_on_legs(legs, i) == caught_with(member, by_day[..at])
     }
 
+    // Finding who was aboard searches every stint, so it's only done for a day's first lot.
+    if at > 0 and by_day[at - 1].caught_on == sale.caught_on {
+      legs[legs.size - 1].value += sale.value
+      continue
+    }
+
     aboard = aboard_on(sale.caught_on, crew)
     if legs.last() is some(last) and last.aboard == aboard {
       legs[legs.size - 1].value += sale.value
