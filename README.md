@@ -72,6 +72,7 @@ For every trip that the library settles, with a crew of any size:
 
 For any figures at all:
 - A trip that has any of the mistakes in NOTES.md is never settled. A trip that has none is never refused, so long as the crew's minimums add up to at most 10^18 cents.
+- Unless it says that something is too large, a refusal describes a mistake that the figures really have, and any lot, crew member or category that it names is at fault.
 - Changing the owner's expenses can't get a trip refused, unless one of them is negative or they add up to more than 10^18 cents.
 - The library's own code can't overflow or read out of range.
 
@@ -79,7 +80,7 @@ The proofs are about one call that returns, or compare two. They rely on what th
 
 ## What's only tested
 - Who gets each odd cent. Every slip is compared to the cent with a plain model, on generated seasons with up to 40 crew.
-- That a refusal gives the right reason.
+- That "too large" is given only when something is, and the words in which `crewshare_explain` puts each reason.
 - That the routines it takes from the standard library never abort a call.
 - The C interface, including that each `side` that isn't one of the header's constants is refused.
 - Speed. A year's trip with a million lots and a crew of 365 takes under a second, even with a stint for each day aboard. Time grows with the lots, and with the days of catch times the crew's stints.

@@ -5,11 +5,15 @@
 must only panic explicitly
 
 import ./src/auction {
-  Correction, Lot, Sale, are_lots_valid, is_sale_of, price_lots, total_value, worth_of,
+  Correction, Lot, Sale, are_lots_valid, is_sale_of, is_true_of_lots, price_lots, total_value,
+  worth_of,
 }
-import ./src/crew { Member, check_crew, has_sharer, is_crew_valid, is_minimum_valid, minimum_of }
+import ./src/crew {
+  Member, check_crew, has_sharer, is_crew_valid, is_minimum_valid, is_true_of_crew, minimum_of,
+}
 import ./src/expenses {
-  CostRule, Expense, are_expenses_valid, assigned_to, has_one_side_each, total_costs,
+  CostRule, Expense, are_expenses_valid, assigned_to, has_one_side_each, is_true_of_costs,
+  total_costs,
 }
 import ./src/legs { catch_aboard, caught_with, is_fair_part, legs_of, runs_of, share_out }
 import ./src/money { Amount, Money, Percent, Portion, add_to, max_amount, portion_of }
@@ -111,6 +115,11 @@ export fn settle(trip: Trip, agreement: Agreement, brought: Loss) -> Settlement 
     succeeds
   }
 
+  // A refusal never sends the office to a figure that's right.
+  claim if fails problem {
+    is_true_of(problem, trip, agreement, brought) or problem is :too_large
+  }
+
   // Sales plus any top-up equal expenses, recovered losses and payouts.
   claim if succeeds {
     result.sales + result.owner.top_up
@@ -194,12 +203,16 @@ spec fn are_figures_valid(trip: Trip, agreement: Agreement, brought: Loss) -> Bo
     and (every lot in trip.lots {
       any member in trip.crew { member.shares > 0 and member.was_aboard(lot.caught_on) }
     })
-    and 0 <= agreement.owner_percent <= 100
-    and 0 <= agreement.recovery_percent <= 100
-    and 0 <= agreement.skipper_bonus.percent <= 100
+    and are_percents_valid(agreement)
     and agreement.skipper_bonus.threshold >= 0
     and is_loss_valid(brought)
     and has_room_for_shortfalls(trip, agreement, brought)
+}
+
+spec fn are_percents_valid(agreement: Agreement) -> Bool {
+  0 <= agreement.owner_percent <= 100
+    and 0 <= agreement.recovery_percent <= 100
+    and 0 <= agreement.skipper_bonus.percent <= 100
 }
 
 spec fn is_loss_valid(loss: Loss) -> Bool {
@@ -216,6 +229,22 @@ spec fn has_room_for_shortfalls(trip: Trip, agreement: Agreement, brought: Loss)
   crew_income = net - net * agreement.owner_percent.units / 10_000
   brought.common.units - balance <= max_amount.units
     and brought.crew.units + assigned_to(:crew, expenses, rules) - crew_income <= max_amount.units
+}
+
+// Whether the figures really have the mistake that a problem describes, in the entry that it names.
+spec fn is_true_of(problem: Problem, trip: Trip, agreement: Agreement, brought: Loss) -> Bool {
+  match problem {
+    :nobody_aboard(id) => any lot in trip.lots {
+      lot.id == id
+        and every member in trip.crew { member.shares <= 0 or not member.was_aboard(lot.caught_on) }
+    }
+    :bad_percent => not are_percents_valid(agreement)
+    :negative_threshold => agreement.skipper_bonus.threshold < 0
+    :negative_loss => brought.common < 0 or brought.crew < 0
+    else => is_true_of_lots(problem, trip.lots, trip.corrections)
+      or is_true_of_costs(problem, trip.expenses, agreement.cost_rules)
+      or is_true_of_crew(problem, trip.crew)
+  }
 }
 
 // Whether the owner is charged just what the crew's slips show, and the slip's lines come to its
@@ -364,6 +393,7 @@ fn crew_slips(
   proved require every member in crew { member.shares >= 0 }
   proved require every sale in sales { has_sharer(crew, sale.caught_on) }
   claim succeeds == every member in crew { is_minimum_valid(member) }
+  claim if fails problem { is_true_of_crew(problem, crew) or problem is :too_large }
   claim if succeeds {
     result.sum(slip => slip.guarantee).units <= crew.sum(member => minimum_of(member))
   }

@@ -30,6 +30,10 @@ pub data Sale { lot: LotId, caught_on: Day, weight: Kilograms, value: Amount }
 // Returns a sale for each lot, in the same order.
 pub fn price_lots(lots: [Lot], corrections: [Correction]) -> List<Sale> {
   claim succeeds == are_lots_valid(lots, corrections)
+  claim if fails problem {
+    is_true_of_lots(problem, lots, corrections) or problem is :too_large
+  }
+
   claim if succeeds { result.size == lots.size }
   claim if succeeds {
     result.sum(sale => sale.value).units == worth_of(lots, corrections)
@@ -56,6 +60,19 @@ pub spec fn is_sale_of(sale: Sale, lot: Lot, corrections: [Correction]) -> Bool 
 pub spec fn are_lots_valid(lots: [Lot], corrections: [Correction]) -> Bool {
   are_lot_ids_valid(lots, corrections)
     and every lot in lots { can_be_priced(lot, net_change(corrections, lot.id)) }
+}
+
+// Whether a problem names a lot that really has that mistake.
+pub spec fn is_true_of_lots(problem: Problem, lots: [Lot], corrections: [Correction]) -> Bool {
+  match problem {
+    :duplicate_lot(id) => lots.count(lot => lot.id == id) >= 2
+    :unknown_lot(id) =>
+      corrections.any(correction => correction.lot == id) and not lots.any(lot => lot.id == id)
+    :negative_price(id) => lots.any(lot => lot.id == id and lot.price_per_kg < 0)
+    :negative_weight(id) =>
+      lots.any(lot => lot.id == id and lot.weight.units + min(net_change(corrections, id), 0) < 0)
+    else => false
+  }
 }
 
 // Whether each lot is listed once, and each correction names one of them.
@@ -90,6 +107,7 @@ spec fn net_change(corrections: [Correction], lot: LotId) -> Int {
 
 fn check_lot_ids(lots: [Lot], corrections: [Correction]) {
   claim succeeds == are_lot_ids_valid(lots, corrections)
+  claim if fails problem { is_true_of_lots(problem, lots, corrections) }
 
   var ids = Set<LotId>()
   for at, lot in lots {

@@ -41,6 +41,7 @@ spec fn times_aboard(stints: [Stint], day: Day) -> Int {
 // Fails if a stint runs backward, or if two overlap, which would count a day twice.
 pub fn Member.days_aboard(self) -> Size {
   claim succeeds == are_stints_valid(@stints)
+  claim if fails problem { is_true_of_member(problem, self) }
   claim if succeeds { result == @stints.sum(stint => stint.last - stint.first + 1) }
 
   var days = 0, next_day = Int(Day.min_value())
@@ -79,6 +80,7 @@ pub spec fn is_minimum_valid(member: Member) -> Bool {
 // The least that they're paid for the trip.
 pub fn Member.minimum(self) -> Amount {
   claim succeeds == is_minimum_valid(self)
+  claim if fails problem { is_true_of_member(problem, self) or problem is :too_large }
   claim if succeeds {
     result.units == @daily_minimum.units * @stints.sum(stint => stint.last - stint.first + 1)
   }
@@ -98,10 +100,35 @@ pub spec fn is_crew_valid(crew: [Member]) -> Bool {
   }
 }
 
+// Whether a problem names a crew member who really has that mistake.
+pub spec fn is_true_of_crew(problem: Problem, crew: [Member]) -> Bool {
+  match problem {
+    :duplicate_member(id) => crew.count(member => member.id == id) >= 2
+    else => any member in crew { is_true_of_member(problem, member) }
+  }
+}
+
+spec fn is_true_of_member(problem: Problem, member: Member) -> Bool {
+  match problem {
+    :negative_shares(id) => member.id == id and member.shares < 0
+    :negative_minimum(id) => member.id == id and member.daily_minimum < 0
+    :bad_stints(id) => member.id == id and not are_stints_valid(member.stints)
+    else => false
+  }
+}
+
 // Fails unless the crew list makes sense, and has someone to share each lot.
 pub fn check_crew(crew: [Member], sales: [Sale]) {
   claim succeeds
     == (is_crew_valid(crew) and every sale in sales { has_sharer(crew, sale.caught_on) })
+  claim if fails problem {
+    match problem {
+      :nobody_aboard(id) =>
+        sales.any(sale => sale.lot == id and not has_sharer(crew, sale.caught_on))
+      else => is_true_of_crew(problem, crew)
+    }
+  }
+
   claim if succeeds {
     every member in crew { member.shares >= 0 }
   }

@@ -38,6 +38,15 @@ test "a lot needs someone with a share aboard" {
   )
 }
 
+test "a refusal passes over the entries that are right" {
+  crew = [hand(1, 1, [(3, 3)]), hand(2, 1, []), hand(2, 1, [])]
+  expect check_crew(crew, []) fails :duplicate_member(MemberId(2))
+
+  days: List<Day> = [3, 3, 4, 3, 4]
+  sales = List.filled_by(5, i => Sale { lot: LotId(i), caught_on: days[i], weight: 1, value: 1 })
+  expect check_crew(crew[..2], sales) fails :nobody_aboard(LotId(2))
+}
+
 test "the minimum is for each day of each stint" {
   member = Member { ..hand(1, 100, [(7, 7), (2, 4)]), daily_minimum: 80.50 }
   expect member.days_aboard() == 4 and member.minimum() == 322

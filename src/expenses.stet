@@ -64,8 +64,25 @@ pub spec fn are_expenses_valid(expenses: [Expense], rules: [CostRule]) -> Bool {
     and assigned_to(:owner, expenses, rules) <= max_amount.units
 }
 
+// Whether a problem names a category that really has that mistake.
+pub spec fn is_true_of_costs(problem: Problem, expenses: [Expense], rules: [CostRule]) -> Bool {
+  match problem {
+    :duplicate_category(category) => rules.count(rule => rule.category == category) >= 2
+    :unknown_side(category) => rules.any(rule => rule.category == category and rule.side > 2)
+    :unassigned_category(category) => expenses.any(expense => expense.category == category)
+      and not rules.any(rule => rule.category == category)
+    :negative_expense(category) =>
+      expenses.any(expense => expense.category == category and expense.amount < 0)
+    else => false
+  }
+}
+
 pub fn total_costs(expenses: [Expense], rules: [CostRule]) -> Costs {
   claim succeeds == are_expenses_valid(expenses, rules)
+  claim if fails problem {
+    is_true_of_costs(problem, expenses, rules) or problem is :too_large
+  }
+
   claim if succeeds { has_one_side_each(rules) }
   claim if succeeds {
     result.common.units == assigned_to(:common, expenses, rules)
@@ -97,6 +114,7 @@ pub fn total_costs(expenses: [Expense], rules: [CostRule]) -> Costs {
 
 fn sides_by_category(rules: [CostRule]) -> Map<Category, Side> {
   claim succeeds == are_rules_valid(rules)
+  claim if fails problem { is_true_of_costs(problem, [], rules) }
   claim if succeeds {
     every rule: CostRule {
       rules.has(rule) == (result.get(rule.category) is some(side) and Int(side) == rule.side)
