@@ -8,6 +8,9 @@ pub type Money = Decimal(2)
 // The limit on each of a trip's totals. It leaves room to add several of them in 64 bits.
 pub const max_amount: Money = 10_000_000_000_000_000
 
+// The other claims share this constant with the code, so this ties it to the limit in NOTES.md.
+claim max_amount.units == 1_000_000_000_000_000_000
+
 // Money that has been checked.
 pub type Amount = Money where 0 <= it <= max_amount
 
