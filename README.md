@@ -86,4 +86,6 @@ The proofs are about one call that returns, or compare two. They rely on what th
 - Speed. A year's trip with a million lots and a crew of 365 takes under a second, even with a stint for each day aboard. Time grows with the lots, and with the days of catch times the crew's stints.
 
 ## What's checked at run time, or not at all
-Running out of memory aborts the process. So does passing `crewshare_explain` a problem that you made yourself, if its `kind` isn't one of the header's constants. Nothing checks that a list's pointer and size are true, or that a `bool` holds 0 or 1.
+Running out of memory aborts the process. So does passing `crewshare_explain` a problem that you made yourself, if its `kind` isn't one of the header's constants. To survive either, make the call inside `crewshare_TRY`, as `test_stopped_calls` does in hosts/c/tests.c.
+
+Nothing checks that a list's pointer and size are true, or that a `bool` holds 0 or 1. If you read records straight from a file, set `is_skipper` yourself, since a byte of 2 there can take twice another skipper's bonus.

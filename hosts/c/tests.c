@@ -137,6 +137,21 @@ static void test_unknown_sides(void) {
   }
 }
 
+// Each of these would abort the office outside crewshare_TRY.
+static void test_stopped_calls(void) {
+  static Books books;
+  open_books(&books);
+  static crewshare_Heap heap = {.limit = 100};
+  CHECK(crewshare_TRY(&heap, crewshare_settle(&books.trip, &books.agreement, &books.loss)) !=
+        crewshare_RETURNED);
+
+  static const crewshare_Problem made_up = {.kind = UINT8_MAX};
+  CHECK(crewshare_TRY(NULL, crewshare_explain(&made_up)) != crewshare_RETURNED);
+
+  crewshare_Settlement settled = settle(&books);
+  crewshare_drop_Settlement(&settled);
+}
+
 // Puts each pair of extreme numbers in each pair of fields. No call may abort or fail to balance.
 static void test_extremes(void) {
   const int64_t limit = 1000000000000000000;
@@ -265,6 +280,7 @@ int main(void) {
   test_empty_books();
   test_refusals();
   test_unknown_sides();
+  test_stopped_calls();
   test_extremes();
   test_large_trip();
   test_daily_stints();
