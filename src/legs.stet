@@ -1,7 +1,7 @@
 // Shares money out among those who were aboard when the catch was made.
 //
 // A leg is a part of the trip in which the same people were aboard for each catch. Sharing by leg,
-// and not by lot, keeps rounding to a cent or two however many lots there are.
+// and not by lot, keeps rounding to a cent or two for each leg, however many lots it has.
 
 part proofs/legs
 
