@@ -11,6 +11,7 @@ import ./src/auction {
 import ./src/crew {
   Member, check_crew, has_sharer, is_crew_valid, is_minimum_valid, is_true_of_crew, minimum_of,
 }
+import ./src/days { CatchDay, catch_by_day, in_order }
 import ./src/expenses {
   CostRule, Expense, are_expenses_valid, assigned_to, has_one_side_each, is_true_of_costs,
   total_costs,
@@ -54,7 +55,7 @@ pub data Agreement {
 pub data CrewSlip {
   member: MemberId,
   days_aboard: Int,
-  // What the lots that were caught while they were aboard sold for.
+  // What the catch of their days aboard sold for.
   catch_aboard: Money,
   // Their part of what the crew's account left.
   share: Money,
@@ -99,6 +100,8 @@ pub data Settlement {
   crew: List<CrewSlip>,
   // Keep this, and pass it in with the boat's next trip.
   carried: Loss,
+  // Each day of catch once, in order, for the crew to check.
+  days: List<CatchDay>,
 }
 
 // Works out everyone's slip for one trip. `brought` is the loss that the boat's last settlement
@@ -146,20 +149,20 @@ export fn settle(trip: Trip, agreement: Agreement, brought: Loss) -> Settlement 
   claim if succeeds { owner_slip_adds_up(result.owner, result.crew) }
   claim if succeeds { result.owner.share == result.split.owner_share }
   claim if succeeds { is_split_as_agreed(result, trip, agreement) }
-  claim if succeeds { are_slips_for(result.crew, trip.crew, result.lots) }
+  claim if succeeds { are_slips_for(result.crew, trip.crew, result.days) }
   claim if succeeds {
-    every slip in result.crew { is_in_proportion(slip, result.split.crew.left, result.lots) }
+    every slip in result.crew { is_in_proportion(slip, result.split.crew.left, result.days) }
   }
 
   claim if succeeds {
-    are_shares_fair(result.crew, result.split.crew.left, trip.crew, result.lots)
+    are_shares_fair(result.crew, result.split.crew.left, trip.crew, result.days)
   }
 
-  claim if succeeds { nobody_is_passed_over(result.crew, trip.crew, result.lots) }
+  claim if succeeds { nobody_is_passed_over(result.crew, trip.crew, result.days) }
   claim if succeeds {
     earned = bonus_earned(agreement.skipper_bonus, result.split.common.left)
-    are_bonuses_fair(result.crew, earned, trip.crew, result.lots)
-      and is_bonus_paid(result.crew, earned, trip.crew, result.lots)
+    are_bonuses_fair(result.crew, earned, trip.crew, result.days)
+      and is_bonus_paid(result.crew, earned, trip.crew, result.days)
   }
 
   // What's carried can always be brought to the next trip.
@@ -180,17 +183,19 @@ export fn settle(trip: Trip, agreement: Agreement, brought: Loss) -> Settlement 
   recovery_portion = portion(agreement.recovery_percent)
   lots = price_lots(trip.lots, trip.corrections)
   sales = total_value(lots)
+  catches = catch_by_day(lots)
   costs = total_costs(trip.expenses, agreement.cost_rules)
-  check_crew(trip.crew, lots)
+  check_crew(trip.crew, catches)
+  days = in_order(catches)
   common_charges = Charges(costs.common, brought.common)
   crew_charges = Charges(costs.crew, brought.crew)
 
   split = split_sales(sales, common_charges, crew_charges, owner_portion, recovery_portion)
   bonus = agreement.skipper_bonus.earned_on(split.common.left)
-  crew = crew_slips(trip.crew, lots, split.crew.left, bonus)
+  crew = crew_slips(trip.crew, days, split.crew.left, bonus)
   owner = owner_slip(split, costs.owner, crew)
   expenses = costs.common + costs.crew + costs.owner
-  Settlement { lots, sales, expenses, split, owner, crew, carried: split.loss_after(brought) }
+  Settlement { lots, sales, expenses, split, owner, crew, carried: split.loss_after(brought), days }
 }
 
 // Whether the office's figures are free of every mistake that NOTES.md lists.
@@ -294,45 +299,45 @@ spec fn recovers_as_agreed(account: Account, loss: Money, percent: Percent) -> B
 }
 
 // Whether each crew member has a slip that keeps to their days aboard and their minimum.
-spec fn are_slips_for(slips: [CrewSlip], crew: [Member], sales: [Sale]) -> Bool {
+spec fn are_slips_for(slips: [CrewSlip], crew: [Member], days: [CatchDay]) -> Bool {
   slips.size == crew.size and every i, member in crew {
     slips[i].member == member.id
-      and keeps_to_own_catch(slips[i], member, sales)
+      and keeps_to_own_catch(slips[i], member, days)
       and meets_minimum(slips[i], member)
   }
 }
 
 // Neither a share nor a bonus is ever more than what was caught while its earner was aboard.
-spec fn keeps_to_own_catch(slip: CrewSlip, member: Member, sales: [Sale]) -> Bool {
-  slip.catch_aboard.units == caught_with(member, sales)
+spec fn keeps_to_own_catch(slip: CrewSlip, member: Member, days: [CatchDay]) -> Bool {
+  slip.catch_aboard.units == caught_with(member, days)
     and 0 <= slip.share <= slip.catch_aboard
     and 0 <= slip.bonus <= slip.catch_aboard
     and (member.is_skipper or slip.bonus == 0)
 }
 
 // Someone who was aboard for a tenth of the catch gets at most a tenth of the crew's money, give or
-// take a cent for each lot.
-spec fn is_in_proportion(slip: CrewSlip, pool: Money, sales: [Sale]) -> Bool {
-  whole = sales.sum(sale => sale.value.units)
-  slip.share.units * whole <= pool.units * slip.catch_aboard.units + sales.size * whole
+// take a cent for each day of catch.
+spec fn is_in_proportion(slip: CrewSlip, pool: Money, days: [CatchDay]) -> Bool {
+  whole = days.sum(caught => caught.value.units)
+  slip.share.units * whole <= pool.units * slip.catch_aboard.units + days.size * whole
 }
 
 // Whether each run's part of the crew's money went to those aboard, in the ratio of their shares.
-spec fn are_shares_fair(slips: [CrewSlip], pool: Money, crew: [Member], sales: [Sale]) -> Bool {
+spec fn are_shares_fair(slips: [CrewSlip], pool: Money, crew: [Member], days: [CatchDay]) -> Bool {
   shares = crew.map(member => member.shares)
   every i, slip in slips {
-    is_fair_part(slip.share.units, pool.units, runs_of(sales, crew), shares, i)
+    is_fair_part(slip.share.units, pool.units, runs_of(days, crew), shares, i)
   }
 }
 
 // Someone who was aboard for all of a shipmate's catch gets at least as much for each share as the
 // shipmate does, give or take a cent on each slip for each run.
-spec fn nobody_is_passed_over(slips: [CrewSlip], crew: [Member], sales: [Sale]) -> Bool {
-  cents = runs_of(sales, crew).size
+spec fn nobody_is_passed_over(slips: [CrewSlip], crew: [Member], days: [CatchDay]) -> Bool {
+  cents = runs_of(days, crew).size
   slips.size == crew.size and every i, member in crew {
     every j, mate in crew {
-      if every sale in sales {
-        member.was_aboard(sale.caught_on) or not mate.was_aboard(sale.caught_on)
+      if every caught in days {
+        member.was_aboard(caught.day) or not mate.was_aboard(caught.day)
       } {
         (slips[j].share.units - cents) * member.shares
           <= (slips[i].share.units + cents) * mate.shares
@@ -346,18 +351,18 @@ spec fn bonus_earned(bonus: Bonus, net: Money) -> Int {
 }
 
 // Whether each run's part of the bonus went evenly to the skippers who were aboard.
-spec fn are_bonuses_fair(slips: [CrewSlip], earned: Int, crew: [Member], sales: [Sale]) -> Bool {
+spec fn are_bonuses_fair(slips: [CrewSlip], earned: Int, crew: [Member], days: [CatchDay]) -> Bool {
   skippers = crew.map(member => if member.is_skipper { 1 } else { 0 })
   every i, slip in slips {
-    is_fair_part(slip.bonus.units, earned, runs_of(sales, crew), skippers, i)
+    is_fair_part(slip.bonus.units, earned, runs_of(days, crew), skippers, i)
   }
 }
 
-// The owner never pays more than the bonus, and keeps none of it if each lot had a skipper aboard.
-spec fn is_bonus_paid(slips: [CrewSlip], earned: Int, crew: [Member], sales: [Sale]) -> Bool {
+// The owner never pays more than the bonus, and keeps none of it if each day had a skipper aboard.
+spec fn is_bonus_paid(slips: [CrewSlip], earned: Int, crew: [Member], days: [CatchDay]) -> Bool {
   paid = slips.sum(slip => slip.bonus).units
-  was_skippered = every sale in sales {
-    any member in crew { member.is_skipper and member.was_aboard(sale.caught_on) }
+  was_skippered = every caught in days {
+    any member in crew { member.is_skipper and member.was_aboard(caught.day) }
   }
 
   if was_skippered { paid == earned } else { paid <= earned }
@@ -383,39 +388,39 @@ fn Bonus.earned_on(self, net: Amount) -> Amount {
 
 fn crew_slips(
   crew: [Member],
-  sales: [Sale],
+  days: [CatchDay],
   pool: Amount,
   skipper_bonus: Amount,
 ) -> List<CrewSlip> {
-  proved require sales.sum(sale => sale.value) <= max_amount
-  proved require pool <= sales.sum(sale => sale.value)
-    and skipper_bonus <= sales.sum(sale => sale.value)
+  proved require days.sum(caught => caught.value) <= max_amount
+  proved require pool <= days.sum(caught => caught.value)
+    and skipper_bonus <= days.sum(caught => caught.value)
   proved require every member in crew { member.shares >= 0 }
-  proved require every sale in sales { has_sharer(crew, sale.caught_on) }
+  proved require every caught in days { has_sharer(crew, caught.day) }
   claim succeeds == every member in crew { is_minimum_valid(member) }
   claim if fails problem { is_true_of_crew(problem, crew) or problem is :too_large }
   claim if succeeds {
     result.sum(slip => slip.guarantee).units <= crew.sum(member => minimum_of(member))
   }
 
-  claim if succeeds { are_slips_for(result, crew, sales) }
+  claim if succeeds { are_slips_for(result, crew, days) }
   claim if succeeds {
-    every slip in result { is_in_proportion(slip, pool, sales) }
+    every slip in result { is_in_proportion(slip, pool, days) }
   }
 
-  claim if succeeds { are_shares_fair(result, pool, crew, sales) }
-  claim if succeeds { nobody_is_passed_over(result, crew, sales) }
+  claim if succeeds { are_shares_fair(result, pool, crew, days) }
+  claim if succeeds { nobody_is_passed_over(result, crew, days) }
   claim if succeeds { result.sum(slip => slip.share) == pool }
   claim if succeeds {
     result.sum(slip => slip.payout)
       == pool + result.sum(slip => slip.bonus) + result.sum(slip => slip.guarantee)
   }
 
-  claim if succeeds { are_bonuses_fair(result, skipper_bonus.units, crew, sales) }
-  claim if succeeds { is_bonus_paid(result, skipper_bonus.units, crew, sales) }
+  claim if succeeds { are_bonuses_fair(result, skipper_bonus.units, crew, days) }
+  claim if succeeds { is_bonus_paid(result, skipper_bonus.units, crew, days) }
   claim if succeeds { result.sum(slip => slip.bonus) <= skipper_bonus }
 
-  legs = legs_of(sales, crew)
+  legs = legs_of(days, crew)
   shares = share_out(pool, legs, crew.map(member => member.shares))
   bonuses =
     share_out(skipper_bonus, legs, crew.map(member => if member.is_skipper { 1 } else { 0 }))
@@ -425,8 +430,8 @@ fn crew_slips(
     invariant every earlier in crew[..i] { is_minimum_valid(earlier) }
     invariant slips.sum(slip => slip.guarantee).units
       <= crew[..i].sum(earlier => minimum_of(earlier))
-    invariant are_slips_for(slips, crew[..i], sales)
-    invariant every slip in slips { is_in_proportion(slip, pool, sales) }
+    invariant are_slips_for(slips, crew[..i], days)
+    invariant every slip in slips { is_in_proportion(slip, pool, days) }
     invariant every at, slip in slips { slip.share == shares[at] and slip.bonus == bonuses[at] }
     invariant slips.sum(slip => slip.share) == shares[..i].sum()
     invariant slips.sum(slip => slip.bonus) == bonuses[..i].sum()

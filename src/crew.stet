@@ -1,6 +1,7 @@
 // Who was aboard, and when.
 
-import ./auction { Day, Sale }
+import ./auction { Day }
+import ./days { Catch }
 import ./money { Amount, Money, max_amount }
 import ./problem { MemberId, Problem }
 
@@ -117,14 +118,14 @@ spec fn is_true_of_member(problem: Problem, member: Member) -> Bool {
   }
 }
 
-// Fails unless the crew list makes sense, and has someone to share each lot.
-pub fn check_crew(crew: [Member], sales: [Sale]) {
+// Fails unless the crew list makes sense, and has someone to share each day's catch.
+pub fn check_crew(crew: [Member], catches: [Catch]) {
   claim succeeds
-    == (is_crew_valid(crew) and every sale in sales { has_sharer(crew, sale.caught_on) })
+    == (is_crew_valid(crew) and every caught in catches { has_sharer(crew, caught.day) })
   claim if fails problem {
     match problem {
       :nobody_aboard(id) =>
-        sales.any(sale => sale.lot == id and not has_sharer(crew, sale.caught_on))
+        catches.any(caught => caught.first_lot == id and not has_sharer(crew, caught.day))
       else => is_true_of_crew(problem, crew)
     }
   }
@@ -134,7 +135,7 @@ pub fn check_crew(crew: [Member], sales: [Sale]) {
   }
 
   claim if succeeds {
-    every sale in sales { has_sharer(crew, sale.caught_on) }
+    every caught in catches { has_sharer(crew, caught.day) }
   }
 
   var ids = Set<MemberId>()
@@ -149,14 +150,9 @@ pub fn check_crew(crew: [Member], sales: [Sale]) {
     _ = member.days_aboard()
   }
 
-  // Finding a sharer may search every stint, so it's only done once for each day.
-  var shared_days = Set<Day>()
-  for sale in sales {
-    if shared_days.has(sale.caught_on) { continue }
-
+  for caught in catches {
     // This is most likely a wrong date, and to carry on would give the crew's part to someone else.
-    if not has_sharer(crew, sale.caught_on) { fail Problem.nobody_aboard(sale.lot) }
-    shared_days.add(sale.caught_on)
+    if not has_sharer(crew, caught.day) { fail Problem.nobody_aboard(caught.first_lot) }
   }
 }
 

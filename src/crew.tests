@@ -30,10 +30,10 @@ test "a mistake names its crew member" {
 }
 
 test "a lot needs someone with a share aboard" {
-  sales = [Sale { lot: LotId(8), caught_on: 3, weight: 1, value: 1 }]
-  check_crew([hand(1, 1, [(3, 3)])], sales)
-  expect check_crew([], sales) fails :nobody_aboard(LotId(8))
-  expect check_crew([hand(1, 1, [(1, 2)]), hand(2, 0, [(1, 3)])], sales) fails :nobody_aboard(
+  catches = [Catch { day: 3, value: 1, first_lot: LotId(8) }]
+  check_crew([hand(1, 1, [(3, 3)])], catches)
+  expect check_crew([], catches) fails :nobody_aboard(LotId(8))
+  expect check_crew([hand(1, 1, [(1, 2)]), hand(2, 0, [(1, 3)])], catches) fails :nobody_aboard(
     LotId(8)
   )
 }
@@ -43,8 +43,8 @@ test "a refusal passes over the entries that are right" {
   expect check_crew(crew, []) fails :duplicate_member(MemberId(2))
 
   days: List<Day> = [3, 3, 4, 3, 4]
-  sales = List.filled_by(5, i => Sale { lot: LotId(i), caught_on: days[i], weight: 1, value: 1 })
-  expect check_crew(crew[..2], sales) fails :nobody_aboard(LotId(2))
+  catches = List.filled_by(5, i => Catch { day: days[i], value: 1, first_lot: LotId(i) })
+  expect check_crew(crew[..2], catches) fails :nobody_aboard(LotId(2))
 }
 
 test "the minimum is for each day of each stint" {

@@ -5,16 +5,17 @@
 
 part proofs/legs
 
-import ./auction { Day, Sale }
+import ./auction { Day }
 import ./crew { Member }
+import ./days { CatchDay }
 import ./money { Amount, Money, max_amount }
 
 // `aboard` has an item for each crew member, and `value` is what the leg's catch sold for.
 pub data Leg { aboard: List<Bool>, value: Amount }
 
-// What the lots that were caught while someone was aboard sold for.
-pub spec fn caught_with(member: Member, sales: [Sale]) -> Int {
-  sales.sum(sale => if member.was_aboard(sale.caught_on) { sale.value.units } else { 0 })
+// What the catch of someone's days aboard sold for.
+pub spec fn caught_with(member: Member, days: [CatchDay]) -> Int {
+  days.sum(caught => if member.was_aboard(caught.day) { caught.value.units } else { 0 })
 }
 
 spec fn caught_on_legs(legs: [Leg], member: Int) -> Int {
@@ -31,18 +32,14 @@ spec fn has_taker(leg: Leg, weights: [Int]) -> Bool {
 // A Leg as the rules describe it, which is a run of catch days with the same people aboard.
 pub spec data Run { aboard: List<Bool>, value: Int }
 
-pub spec fn runs_of(sales: [Sale], crew: [Member]) -> [Run] {
-  runs_in_order(sales.sorted_by(sale => sale.caught_on), crew)
-}
-
-spec fn runs_in_order(by_day: [Sale], crew: [Member]) -> [Run] {
-  sale = by_day.last() else return []
-  earlier = runs_in_order(by_day[..by_day.size - 1], crew)
-  aboard = crew.map(member => member.was_aboard(sale.caught_on))
+pub spec fn runs_of(days: [CatchDay], crew: [Member]) -> [Run] {
+  caught = days.last() else return []
+  earlier = runs_of(days[..days.size - 1], crew)
+  aboard = crew.map(member => member.was_aboard(caught.day))
   if earlier.last() is some(run) and run.aboard == aboard {
-    earlier[..earlier.size - 1] + [Run { aboard, value: run.value + sale.value.units }]
+    earlier[..earlier.size - 1] + [Run { aboard, value: run.value + caught.value.units }]
   } else {
-    earlier + [Run { aboard, value: sale.value.units }]
+    earlier + [Run { aboard, value: caught.value.units }]
   }
 }
 
@@ -83,38 +80,29 @@ spec fn part_up(amount: Int, weight: Int, whole: Int) -> Int {
   if whole > 0 { (amount * weight + whole - 1) / whole } else { 0 }
 }
 
-// Returns the legs in the order of their days.
-pub fn legs_of(sales: [Sale], crew: [Member]) -> List<Leg> {
-  proved require sales.sum(sale => sale.value) <= max_amount
-  claim as_runs(result) == runs_of(sales, crew)
-  claim result.size <= sales.size
-  claim value_of(result) == sales.sum(sale => sale.value.units)
+// Takes the days of catch in order, and returns the legs in the same order.
+pub fn legs_of(days: [CatchDay], crew: [Member]) -> List<Leg> {
+  proved require days.sum(caught => caught.value) <= max_amount
+  claim as_runs(result) == runs_of(days, crew)
+  claim result.size <= days.size
+  claim value_of(result) == days.sum(caught => caught.value.units)
   claim every leg in result { leg.aboard.size == crew.size }
-  claim every i, member in crew { caught_on_legs(result, i) == caught_with(member, sales) }
+  claim every i, member in crew { caught_on_legs(result, i) == caught_with(member, days) }
   claim every leg in result {
-    any sale in sales { leg.aboard == aboard_on(sale.caught_on, crew) }
+    any caught in days { leg.aboard == aboard_on(caught.day, crew) }
   }
 
   var legs = List<Leg>()
-  by_day = sales.sorted_by(sale => sale.caught_on)
-  for at, sale in by_day {
-    invariant as_runs(legs) == runs_in_order(by_day[..at], crew)
-    invariant value_of(legs) == by_day[..at].sum(earlier => earlier.value.units)
-    invariant every i, member in crew {
-      caught_on_legs(legs, i) == caught_with(member, by_day[..at])
-    }
+  for at, caught in days {
+    invariant as_runs(legs) == runs_of(days[..at], crew)
+    invariant value_of(legs) == days[..at].sum(earlier => earlier.value.units)
+    invariant every i, member in crew { caught_on_legs(legs, i) == caught_with(member, days[..at]) }
 
-    // Finding who was aboard searches every stint, so it's only done for a day's first lot.
-    if at > 0 and by_day[at - 1].caught_on == sale.caught_on {
-      legs[legs.size - 1].value += sale.value
-      continue
-    }
-
-    aboard = aboard_on(sale.caught_on, crew)
+    aboard = aboard_on(caught.day, crew)
     if legs.last() is some(last) and last.aboard == aboard {
-      legs[legs.size - 1].value += sale.value
+      legs[legs.size - 1].value += caught.value
     } else {
-      legs.push(Leg { aboard, value: sale.value })
+      legs.push(Leg { aboard, value: caught.value })
     }
   }
 

@@ -103,6 +103,13 @@ fn divide(cents: Int, weights: [Int]) -> List<Int> {
   parts
 }
 
+// Each day of catch, with its value.
+fn DraftTrip.days(self) -> List<(Int, Int)> {
+  [0, 1, 2, 3]
+    .filter(day => @lots.any(lot => lot.day == day))
+    .map(day => (day, @lots.filter(lot => lot.day == day).sum(lot => lot.value())))
+}
+
 // The runs of catch days with the same people aboard.
 fn DraftTrip.runs(self) -> List<List<TripDay>> {
   var runs = List<List<TripDay>>()
@@ -180,6 +187,7 @@ fn check_trip(draft: DraftTrip, terms: DraftTerms, brought: Loss, settled: Settl
   expect settled.sales.units == sales and settled.owner.share.units == owner_share
   expect settled.carried.common.units == common_loss and settled.carried.crew.units == crew_loss
   expect settled.crew.sum(slip => slip.share.units) == pool
+  expect settled.days.map(caught => (Int(caught.day), caught.value.units)) == draft.days()
 
   (shares, bonuses) = (draft.share_out(pool, by_shares), draft.share_out(bonus, by_skippers))
   expect settled.crew.map(slip => slip.share.units) == shares
