@@ -9,6 +9,9 @@ pub type Category = distinct Int
 // The office's own number for a crew member.
 pub type MemberId = distinct Int
 
+// The office's own number for a species of fish.
+pub type Species = distinct Int
+
 // A mistake in the figures. Where a case holds a number, it says which entry is at fault.
 pub type Problem =
   | duplicate_lot(LotId)
@@ -28,6 +31,7 @@ pub type Problem =
   | negative_loss
   | too_large
   | unknown_side(Category)
+  | negative_entry(Species)
 
 pub Problem is Shown {
   fn text(self) -> Text {
@@ -49,6 +53,7 @@ pub Problem is Shown {
       :negative_loss => "a carried loss is negative"
       :too_large => "a weight or a total is too large to count"
       :unknown_side(category) => "the agreement gives category {category} an unknown side"
+      :negative_entry(species) => "the logbook has a negative entry for species {species}"
     }
   }
 }

@@ -22,6 +22,7 @@ typedef struct {
   crewshare_Stint stints[2];
   crewshare_Member crew[2];
   crewshare_CostRule rules[2];
+  crewshare_LogEntry logbook[2];
   crewshare_Trip trip;
   crewshare_Agreement agreement;
   crewshare_Loss loss;
@@ -40,10 +41,13 @@ static void open_books(Books *books) {
                 .stints = {&books->stints[1], 1, 0}}},
       .rules = {{.category = 21, .side = crewshare_Side_common},
                 {.category = 22, .side = crewshare_Side_owner}},
+      .logbook = {{.day = 1, .species = 41, .weight = 3000},
+                  {.day = 2, .species = 41, .weight = 1000}},
       .trip = {.lots = {books->lots, 2, 0},
                .corrections = {&books->correction, 1, 0},
                .expenses = {&books->expense, 1, 0},
-               .crew = {books->crew, 2, 0}},
+               .crew = {books->crew, 2, 0},
+               .logbook = {books->logbook, 2, 0}},
       .agreement = {.owner_percent = 5000,
                     .recovery_percent = 10000,
                     .skipper_bonus = {.percent = 250, .threshold = 60000},
@@ -126,6 +130,8 @@ static void test_refusals(void) {
           "the threshold for the skipper's bonus is negative");
   REFUSES(loss.crew = -1, "a carried loss is negative");
   REFUSES(lots[0].price_per_kg = INT64_MAX, "a weight or a total is too large to count");
+  REFUSES(logbook[1].weight = -1, "the logbook has a negative entry for species 41");
+  REFUSES(logbook[1].weight = 1000000000000000000, "a weight or a total is too large to count");
 }
 
 // The field is a byte, so C can put any of 256 numbers in it.

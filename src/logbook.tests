@@ -1,0 +1,29 @@
+const cod = Species(1)
+const haddock = Species(2)
+
+fn entry(species: Species, day: Day, weight: Kilograms) -> LogEntry {
+  LogEntry { day, species, weight }
+}
+
+test "entries for the same day and species add up, in any order" {
+  logbook = [entry(cod, 4, 120), entry(haddock, 4, 450), entry(cod, -1, 600), entry(cod, 4, 80.5)]
+  expect tally(logbook) == [entry(cod, -1, 600), entry(cod, 4, 200.5), entry(haddock, 4, 450)]
+}
+
+test "a day with no weight is left out" {
+  logbook = [entry(cod, 1, 0), entry(cod, 2, 0), entry(cod, 2, 5), entry(cod, 2, 0)]
+  expect tally(logbook) == [entry(cod, 2, 5)]
+}
+
+test "a negative entry names its species, even if others make up for it" {
+  logbook = [entry(cod, 1, each(5, max_logged)), entry(haddock, 1, 5), entry(haddock, 1, -0.001)]
+  expect tally(logbook) fails :negative_entry(Species(2))
+}
+
+test "a logbook may weigh 10^18 grams in all, and no more" {
+  half = Kilograms.units(500_000_000_000_000_000)
+  heaviest = Kilograms.units(Int.max_value())
+  expect tally([entry(cod, 1, half), entry(cod, 1, half)]) == [entry(cod, 1, half + half)]
+  expect tally([entry(cod, 1, half), entry(haddock, 2, half + 0.001)]) fails :too_large
+  expect tally(List.filled(3, entry(cod, 1, heaviest))) fails :too_large
+}
