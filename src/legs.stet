@@ -8,7 +8,7 @@ part proofs/legs
 import ./auction { Day }
 import ./crew { Member }
 import ./days { CatchDay }
-import ./money { Amount, Money, max_amount }
+import ./money { Amount, Money, is_fair_split, max_amount, part_down, part_up, split }
 
 // `aboard` has an item for each crew member, and `value` is what the leg's catch sold for.
 pub data Leg { aboard: List<Bool>, value: Amount }
@@ -70,14 +70,6 @@ spec fn most_cut(amount: Int, whole: Int, run: Run, weights: [Int], member: Int)
 spec fn weights_aboard(aboard: [Bool], weights: [Int]) -> [Int] {
   range_list(0, weights.size)
     .map(i => if aboard.get(i) == true { weights.get(i) else 0 } else { 0 })
-}
-
-spec fn part_down(amount: Int, weight: Int, whole: Int) -> Int {
-  if whole > 0 { amount * weight / whole } else { 0 }
-}
-
-spec fn part_up(amount: Int, weight: Int, whole: Int) -> Int {
-  if whole > 0 { (amount * weight + whole - 1) / whole } else { 0 }
 }
 
 // Takes the days of catch in order, and returns the legs in the same order.
@@ -237,36 +229,4 @@ fn add_each(edit totals: [Money], amounts: [Money]) {
   claim totals.sum() == (old totals).sum() + amounts.sum()
 
   for i, amount in amounts { totals[i] += amount }
-}
-
-// Whether each part is its exact share of the amount, rounded one way or the other.
-spec fn is_fair_split(parts: [Money], amount: Int, weights: [Int]) -> Bool {
-  parts.size == weights.size and every i, weight in weights {
-    part_down(amount, weight, weights.sum())
-      <= parts[i].units
-      <= part_up(amount, weight, weights.sum())
-  }
-}
-
-// Splits an amount in proportion to the weights. If they're all zero, so is each part.
-fn split(amount: Money, weights: [Int]) -> List<Money> {
-  proved require amount >= 0
-  proved require every weight in weights { weight >= 0 }
-  claim result.size == weights.size
-  claim is_fair_split(result, amount.units, weights)
-  claim result.sum() == if weights.any(weight => weight > 0) { amount } else { 0 }
-  claim every i, part in result {
-    0 <= part <= if weights[i] > 0 { amount } else { 0 }
-  }
-
-  claim if amount.units <= weights.sum() {
-    every i, part in result { part.units <= weights[i] }
-  }
-
-  claim every i, part in result {
-    part.units * weights.sum() <= amount.units * weights[i] + weights.sum()
-  }
-
-  if weights.all(weight => weight == 0) { return List.filled(weights.size, Money(0)) }
-  amount.split_by_weights(weights) else never
 }

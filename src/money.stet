@@ -32,3 +32,43 @@ pub fn portion_of(amount: Amount, portion: Portion) -> Amount {
 
   Money.units(Int(i128(amount.units) * portion.units / 10_000))
 }
+
+pub spec fn part_down(amount: Int, weight: Int, whole: Int) -> Int {
+  if whole > 0 { amount * weight / whole } else { 0 }
+}
+
+pub spec fn part_up(amount: Int, weight: Int, whole: Int) -> Int {
+  if whole > 0 { (amount * weight + whole - 1) / whole } else { 0 }
+}
+
+// Whether each part is its exact share of the amount, rounded one way or the other.
+pub spec fn is_fair_split(parts: [Money], amount: Int, weights: [Int]) -> Bool {
+  parts.size == weights.size and every i, weight in weights {
+    part_down(amount, weight, weights.sum())
+      <= parts[i].units
+      <= part_up(amount, weight, weights.sum())
+  }
+}
+
+// Splits an amount in proportion to the weights. If they're all zero, so is each part.
+pub fn split(amount: Money, weights: [Int]) -> List<Money> {
+  proved require amount >= 0
+  proved require every weight in weights { weight >= 0 }
+  claim result.size == weights.size
+  claim is_fair_split(result, amount.units, weights)
+  claim result.sum() == if weights.any(weight => weight > 0) { amount } else { 0 }
+  claim every i, part in result {
+    0 <= part <= if weights[i] > 0 { amount } else { 0 }
+  }
+
+  claim if amount.units <= weights.sum() {
+    every i, part in result { part.units <= weights[i] }
+  }
+
+  claim every i, part in result {
+    part.units * weights.sum() <= amount.units * weights[i] + weights.sum()
+  }
+
+  if weights.all(weight => weight == 0) { return List.filled(weights.size, Money(0)) }
+  amount.split_by_weights(weights) else never
+}
