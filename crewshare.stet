@@ -17,7 +17,7 @@ import ./src/expenses {
   total_costs,
 }
 import ./src/legs { catch_aboard, caught_with, is_fair_part, legs_of, runs_of, share_out }
-import ./src/logbook { LogEntry, tally }
+import ./src/logbook { LogEntry }
 import ./src/money { Amount, Money, Percent, Portion, add_to, max_amount, portion_of }
 import ./src/problem { MemberId, Problem }
 import ./src/split { Account, Charges, Loss, Split, split_sales }
@@ -186,8 +186,7 @@ export fn settle(trip: Trip, agreement: Agreement, brought: Loss) -> Settlement 
   recovery_portion = portion(agreement.recovery_percent)
   lots = price_lots(trip.lots, trip.corrections)
   sales = total_value(lots)
-  _ = tally(trip.logbook)
-  catches = catch_by_day(lots)
+  catches = catch_by_day(lots, trip.logbook)
   costs = total_costs(trip.expenses, agreement.cost_rules)
   check_crew(trip.crew, catches)
   days = in_order(catches)

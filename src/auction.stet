@@ -1,7 +1,7 @@
 // Works out what the catch brought at auction.
 
 import ./money { Amount, Money, add_to, max_amount }
-import ./problem { LotId, Problem }
+import ./problem { LotId, Problem, Species }
 
 // A day, in any numbering that goes up by one each day.
 pub type Day = i32
@@ -9,23 +9,31 @@ pub type Day = i32
 // A weight. In C, it's a number of grams.
 pub type Kilograms = Decimal(3)
 
+// What a mixed lot holds, and the span in which it could have been caught. `first` and `last` are
+// day numbers, and both are included. The span may be far wider than the trip.
+pub data Mix { species: Species, first: Day, last: Day }
+
 // One lot, as the auction sold it.
 pub data Lot {
   id: LotId,
-  // A day number, counted as the crew's stints are.
+  // A day number, counted as the crew's stints are. It's ignored if the lot is mixed.
   caught_on: Day,
   // In C, it's in grams.
   weight: Kilograms,
   // In C, it's in cents.
   price_per_kg: Money,
+  // Set this to divide the lot among its days by the logbook. In C, set `is_some` too, and leave it
+  // all 0 for a dated lot.
+  mixed: Mix? = none,
 }
 
 // A change to a lot's weight, which is negative if the lot weighed less than it was sold as. In C,
 // it's in grams.
 pub data Correction { lot: LotId, change: Kilograms }
 
-// One lot after its corrections, with its own day number. In C, it's in grams and cents.
-pub data Sale { lot: LotId, caught_on: Day, weight: Kilograms, value: Amount }
+// One lot after its corrections, with the day number and the mix that it was given. In C, it's in
+// grams and cents.
+pub data Sale { lot: LotId, caught_on: Day, weight: Kilograms, value: Amount, mixed: Mix? = none }
 
 // Returns a sale for each lot, in the same order.
 pub fn price_lots(lots: [Lot], corrections: [Correction]) -> List<Sale> {
@@ -53,6 +61,7 @@ pub fn price_lots(lots: [Lot], corrections: [Correction]) -> List<Sale> {
 pub spec fn is_sale_of(sale: Sale, lot: Lot, corrections: [Correction]) -> Bool {
   sale.lot == lot.id
     and sale.caught_on == lot.caught_on
+    and sale.mixed == lot.mixed
     and sale.weight.units == lot.weight.units + net_change(corrections, lot.id)
     and sale.value.units == (sale.weight.units * lot.price_per_kg.units + 500) / 1000
 }
@@ -157,7 +166,7 @@ fn price_lot(lot: Lot, change_in_grams: i128) -> Sale {
   weight = Kilograms.units(Int.of(grams) else fail Problem.too_large)
   value = lot.price_per_kg.mul(weight, :half_up) else fail Problem.too_large
   if value > max_amount { fail Problem.too_large }
-  Sale { lot: lot.id, caught_on: lot.caught_on, weight, value }
+  Sale { lot: lot.id, caught_on: lot.caught_on, weight, value, mixed: lot.mixed }
 }
 
 pub fn total_value(sales: [Sale]) -> Amount {

@@ -1,6 +1,6 @@
 // What the boat's logbook says was caught on each day.
 
-import ./auction { Day, Kilograms }
+import ./auction { Day, Kilograms, Mix }
 import ./problem { Problem, Species }
 
 // An estimate of one species' catch on one day. In C, it's a day number and grams.
@@ -27,4 +27,12 @@ pub fn tally(logbook: [LogEntry]) -> List<LogEntry> {
   }
 
   totals
+}
+
+// Finds a species' days within a span, among the entries that `tally` returned. It searches, since
+// a span may have billions of days, and a trip may have many spans.
+pub fn entries_for(mix: Mix, totals: [LogEntry]) -> [LogEntry] {
+  start = totals.partition_point(entry => (entry.species, entry.day) < (mix.species, mix.first))
+  rest = totals[start..]
+  rest[..rest.partition_point(entry => (entry.species, entry.day) <= (mix.species, mix.last))]
 }

@@ -27,3 +27,14 @@ test "a logbook may weigh 10^18 grams in all, and no more" {
   expect tally([entry(cod, 1, half), entry(haddock, 2, half + 0.001)]) fails :too_large
   expect tally(List.filled(3, entry(cod, 1, heaviest))) fails :too_large
 }
+
+test "a span includes both its ends, and only its own species" {
+  totals =
+    tally([1, 2, 4, 5].flat_map(day => [entry(cod, Day(day), 1), entry(haddock, Day(day), 2)]))
+  expect entries_for(Mix { species: cod, first: 2, last: 4 }, totals) == totals[1..3]
+  expect entries_for(Mix { species: cod, first: 3, last: 3 }, totals).is_empty()
+
+  (first, last) = (Day.min_value(), Day.max_value())
+  expect entries_for(Mix { species: cod, first, last }, totals) == totals[..4]
+  expect entries_for(Mix { species: haddock, first, last }, totals) == totals[4..]
+}

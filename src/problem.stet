@@ -32,6 +32,8 @@ pub type Problem =
   | too_large
   | unknown_side(Category)
   | negative_entry(Species)
+  | backward_span(LotId)
+  | nothing_logged(LotId)
 
 pub Problem is Shown {
   fn text(self) -> Text {
@@ -54,6 +56,8 @@ pub Problem is Shown {
       :too_large => "a weight or a total is too large to count"
       :unknown_side(category) => "the agreement gives category {category} an unknown side"
       :negative_entry(species) => "the logbook has a negative entry for species {species}"
+      :backward_span(lot) => "lot {lot} has a span of days that runs backward"
+      :nothing_logged(lot) => "the logbook has nothing of lot {lot}'s species in its span of days"
     }
   }
 }
