@@ -2,24 +2,39 @@
 // the cent from the rules in NOTES.md, and calls none of the library's code.
 
 import /crewshare { Agreement, Bonus, CrewSlip, Settlement, Trip, settle }
-import /src/auction { Correction, Day, Kilograms, Lot }
+import /src/auction { Correction, Day, Kilograms, Lot, Mix }
 import /src/crew { Member, Stint }
 import /src/expenses { CostRule, Expense, Side }
+import /src/logbook { LogEntry }
 import /src/money { Money, Percent, Portion }
-import /src/problem { Category, LotId, MemberId }
+import /src/problem { Category, LotId, MemberId, Problem, Species }
 import /src/split { Loss }
 
 // Drafts are small and valid, so that most of them reach every rule.
 type Cents = Int where 0 <= it <= 1_000_000
 type Grams = Int where 0 <= it <= 50_000
 type TripDay = Int where 0 <= it <= 3
+type SpanDay = Int where -1 <= it <= 4
+type Fish = Int where 0 <= it <= 1
 type Shares = Int where 0 <= it <= 300
 type Hands = List<DraftHand> where it.size <= 40
 
-data DraftLot { day: TripDay, grams: Grams, reweighed: Grams?, price: Cents }
+data DraftMix { fish: Fish, first: SpanDay, last: SpanDay }
+data DraftLot { day: TripDay, grams: Grams, reweighed: Grams?, price: Cents, mix: DraftMix? = none }
+data DraftEntry { day: TripDay, fish: Fish, grams: Grams }
 data DraftHand { is_skipper: Bool, shares: Shares, minimum: Cents, aboard: [Bool; 4] }
-data DraftTrip { lots: List<DraftLot>, bills: List<(Side, Cents)>, hands: Hands }
+
+data DraftTrip {
+  lots: List<DraftLot>,
+  bills: List<(Side, Cents)>,
+  hands: Hands,
+  logbook: List<DraftEntry> = [],
+}
+
 data DraftTerms { owner: Portion, recovery: Portion, bonus: Portion, threshold: Cents }
+
+// A dated lot, or one day's part of some mixed lots.
+data Part { day: TripDay, cents: Int }
 
 fn DraftTerms.agreement(self) -> Agreement {
   Agreement {
@@ -44,7 +59,13 @@ fn DraftTrip.trip(self) -> Trip {
   var trip = Trip { lots: [], corrections: [], expenses: [], crew: [] }
   for i, lot in @lots {
     (id, weight, price_per_kg) = (LotId(i), Kilograms.units(lot.grams), Money.units(lot.price))
-    trip.lots.push(Lot { id, caught_on: Day(lot.day), weight, price_per_kg })
+    mixed = lot.mix.map(mix => Mix {
+      species: Species(mix.fish),
+      first: Day(mix.first),
+      last: Day(mix.last),
+    })
+
+    trip.lots.push(Lot { id, caught_on: Day(lot.day), weight, price_per_kg, mixed })
     if lot.reweighed is some(grams) {
       trip.corrections.push(Correction { lot: id, change: Kilograms.units(grams - lot.grams) })
     }
@@ -52,6 +73,11 @@ fn DraftTrip.trip(self) -> Trip {
 
   for (side, cents) in @bills {
     trip.expenses.push(Expense { category: Category(Int(side)), amount: Money.units(cents) })
+  }
+
+  for entry in @logbook {
+    weight = Kilograms.units(entry.grams)
+    trip.logbook.push(LogEntry { day: Day(entry.day), species: Species(entry.fish), weight })
   }
 
   for i, hand in @hands { trip.crew.push(hand.member(i)) }
@@ -66,6 +92,51 @@ fn DraftTrip.spent(self, side: Side) -> Int {
 
 fn DraftTrip.is_manned(self, day: TripDay) -> Bool {
   @hands.any(hand => hand.aboard[day] and hand.shares > 0)
+}
+
+// The grams that were logged for a mixed lot on each of the trip's days.
+fn DraftTrip.logged(self, mix: DraftMix) -> List<Int> {
+  List.filled_by(4, day => {
+    @logbook
+      .filter(entry => entry.fish == mix.fish and entry.day == day and mix.first <= day <= mix.last)
+      .sum(entry => Int(entry.grams))
+  })
+}
+
+// Why a lot would be refused, if it would.
+fn DraftTrip.fault(self, lot: DraftLot, id: LotId) -> Problem? {
+  mix = lot.mix else return if @is_manned(lot.day) { none } else { :nobody_aboard(id) }
+  if mix.first > mix.last { return :backward_span(id) }
+  if @logged(mix).sum() == 0 { return :nothing_logged(id) }
+  for day, grams in @logged(mix) {
+    if grams > 0 and not @is_manned(TripDay(day)) { return :nobody_aboard(id) }
+  }
+
+  none
+}
+
+fn DraftTrip.without_faults(self) -> DraftTrip {
+  DraftTrip { ..self, lots: @lots.filter(lot => @fault(lot, LotId(0)) is none) }
+}
+
+// The dated lots that the office would have had to make by hand.
+fn DraftTrip.parts(self) -> List<Part> {
+  var parts = List<Part>()
+  for i, lot in @lots {
+    mix = lot.mix else {
+      parts.push(Part { day: lot.day, cents: lot.value() })
+      continue
+    }
+
+    if @lots[..i].any(earlier => earlier.mix == lot.mix) { continue }
+
+    together = @lots.filter(other => other.mix == lot.mix).sum(other => other.value())
+    for day, cents in divide(together, @logged(mix)) {
+      if @logged(mix)[day] > 0 { parts.push(Part { day: TripDay(day), cents }) }
+    }
+  }
+
+  parts
 }
 
 fn percent_of(cents: Int, percent: Percent) -> Int { cents * percent.units / 10_000 }
@@ -105,21 +176,20 @@ fn divide(cents: Int, weights: [Int]) -> List<Int> {
 
 // Each day of catch, with its value.
 fn DraftTrip.days(self) -> List<(Int, Int)> {
+  parts = @parts()
   [0, 1, 2, 3]
-    .filter(day => @lots.any(lot => lot.day == day))
-    .map(day => (day, @lots.filter(lot => lot.day == day).sum(lot => lot.value())))
+    .filter(day => parts.any(part => part.day == day))
+    .map(day => (day, parts.filter(part => part.day == day).sum(part => part.cents)))
 }
 
 // The runs of catch days with the same people aboard.
 fn DraftTrip.runs(self) -> List<List<TripDay>> {
   var runs = List<List<TripDay>>()
-  for day in 0..4 {
-    if not @lots.any(lot => lot.day == day) { continue }
-
+  for (day, _) in @days() {
     if runs.last() is some(run) and @hands.all(hand => hand.aboard[run[0]] == hand.aboard[day]) {
-      runs[runs.size - 1].push(day)
+      runs[runs.size - 1].push(TripDay(day))
     } else {
-      runs.push([day])
+      runs.push([TripDay(day)])
     }
   }
 
@@ -129,7 +199,7 @@ fn DraftTrip.runs(self) -> List<List<TripDay>> {
 // What each hand gets of a pool, to the cent.
 fn DraftTrip.share_out(self, pool: Int, weight: fn(DraftHand) -> Int) -> List<Int> {
   runs = @runs()
-  values = runs.map(run => @lots.filter(lot => run.has(lot.day)).sum(lot => lot.value()))
+  values = runs.map(run => @parts().filter(part => run.has(part.day)).sum(part => part.cents))
   var paid = List.filled(@hands.size, 0)
   for at, cents in divide(pool, values) {
     weights = @hands.map(hand => if hand.aboard[runs[at][0]] { weight(hand) } else { 0 })
@@ -148,12 +218,13 @@ fn DraftTrip.weight_aboard(self, day: TripDay, weight: fn(DraftHand) -> Int) -> 
 // knows nothing of runs or odd cents, so it would catch a rounding rule that's unfair.
 fn DraftTrip.is_part(
   self,
+  lots: [Part],
   paid: Money,
   pool: Int,
   hand: DraftHand,
   weight: fn(DraftHand) -> Int,
 ) -> Bool {
-  caught = @lots.filter(lot => hand.aboard[lot.day] and lot.value() > 0 and weight(hand) > 0)
+  caught = lots.filter(lot => hand.aboard[lot.day] and lot.cents > 0 and weight(hand) > 0)
   if caught.is_empty() { return paid == 0 }
 
   // The weight aboard on any day divides this.
@@ -162,7 +233,7 @@ fn DraftTrip.is_part(
 
   var exact: i128 = 0
   for lot in caught {
-    exact += i128(pool) * lot.value() * weight(hand) * (parts / @weight_aboard(lot.day, weight))
+    exact += i128(pool) * lot.cents * weight(hand) * (parts / @weight_aboard(lot.day, weight))
   }
 
   cent = i128(parts) * @lots.sum(lot => lot.value())
@@ -193,15 +264,16 @@ fn check_trip(draft: DraftTrip, terms: DraftTerms, brought: Loss, settled: Settl
   expect settled.crew.map(slip => slip.share.units) == shares
   expect settled.crew.map(slip => slip.bonus.units) == bonuses
 
+  parts = draft.parts()
   for i, hand in draft.hands {
     slip = settled.crew[i]
     days = hand.aboard.count(is_aboard => is_aboard)
     expect slip.member == MemberId(i) and slip.days_aboard == days
     expect slip.catch_aboard.units
-      == draft.lots.filter(lot => hand.aboard[lot.day]).sum(lot => lot.value())
+      == parts.filter(part => hand.aboard[part.day]).sum(part => part.cents)
 
-    expect draft.is_part(slip.share, pool, hand, by_shares)
-    expect draft.is_part(slip.bonus, bonus, hand, by_skippers)
+    expect draft.is_part(parts, slip.share, pool, hand, by_shares)
+    expect draft.is_part(parts, slip.bonus, bonus, hand, by_skippers)
     expect slip.guarantee.units == max(hand.minimum * days - shares[i] - bonuses[i], 0)
     expect slip.payout.units == max(shares[i] + bonuses[i], hand.minimum * days)
   }
@@ -220,18 +292,49 @@ fn check_trip(draft: DraftTrip, terms: DraftTerms, brought: Loss, settled: Settl
   expect settled.owner.top_up.units == max(paid_out + recovered - sales, 0)
 }
 
+// A refusal names the first lot at fault, and the spans are checked before the crew.
+fn check_refusal(draft: DraftTrip, terms: DraftTerms, brought: Loss) {
+  faults = List
+    .filled_by(draft.lots.size, i => draft.fault(draft.lots[i], LotId(i)))
+    .filter_map(fault => fault)
+  first = faults.first_where(fault => fault is not :nobody_aboard(_)) else faults[0]
+  expect settle(draft.trip(), terms.agreement(), brought) fails problem and problem == first
+}
+
 test "a season agrees with the model" (terms: DraftTerms, season: [DraftTrip; 3]) {
   var loss = Loss { common: 0, crew: 0 }
   for drawn in season {
-    draft = DraftTrip { ..drawn, lots: drawn.lots.filter(lot => drawn.is_manned(lot.day)) }
-    if draft.lots.size < drawn.lots.size {
-      expect settle(drawn.trip(), terms.agreement(), loss) fails :nobody_aboard(_)
-    }
+    draft = drawn.without_faults()
+    if draft.lots.size < drawn.lots.size { check_refusal(drawn, terms, loss) }
 
     settled = settle(draft.trip(), terms.agreement(), loss)
     check_trip(draft, terms, loss, settled)
     loss = settled.carried
   }
+}
+
+// In a generated season, a mixed lot seldom has a full logbook, a crew, and another lot like it.
+test "well-logged mixed lots agree with the model" (
+  terms: DraftTerms,
+  drawn: DraftTrip,
+  weights: [Grams; 8],
+  prices: [Cents; 6],
+) {
+  var draft = copy drawn
+  draft.hands = drawn.hands.first_items(39)
+    + [DraftHand { is_skipper: false, shares: 1, minimum: 0, aboard: [true; 4] }]
+  for i, grams in weights {
+    draft.logbook.push(DraftEntry { day: TripDay(i % 4), fish: Fish(i / 4), grams })
+  }
+
+  for i, price in prices {
+    mix = DraftMix { fish: Fish(i % 2), first: SpanDay(i / 4), last: 3 }
+    draft.lots.push(DraftLot { day: 0, grams: 1000, reweighed: none, price, mix })
+  }
+
+  draft = draft.without_faults()
+  loss = Loss { common: 0, crew: 0 }
+  check_trip(draft, terms, loss, settle(draft.trip(), terms.agreement(), loss))
 }
 
 // Generated trips are seldom this crowded, and seldom have so many ties.
@@ -250,16 +353,17 @@ test "a large crew's odd cents agree with the model" {
   check_trip(draft, terms, loss, settle(draft.trip(), terms.agreement(), loss))
 }
 
-test "the order of the lots, corrections and expenses changes no slip" (
+test "the order of the lots, corrections, expenses and logbook changes no slip" (
   terms: DraftTerms,
   drawn: DraftTrip,
 ) {
-  var trip = DraftTrip { ..drawn, lots: drawn.lots.filter(lot => drawn.is_manned(lot.day)) }.trip()
+  var trip = drawn.without_faults().trip()
   forward = settle(trip, terms.agreement(), Loss { common: 0, crew: 0 })
 
   trip.lots.reverse()
   trip.corrections.reverse()
   trip.expenses.reverse()
+  trip.logbook.reverse()
   backward = settle(trip, terms.agreement(), Loss { common: 0, crew: 0 })
   expect backward == Settlement { ..forward, lots: forward.lots.reversed() }
 }
