@@ -61,6 +61,10 @@ static void check_balance(const crewshare_Settlement *settled) {
   for (size_t i = 0; i < settled->crew.size; i++) payouts += settled->crew.data[i].payout;
   CHECK(settled->sales + settled->owner.top_up ==
         settled->expenses + settled->owner.recovered + payouts);
+
+  int64_t caught = 0;
+  for (size_t i = 0; i < settled->days.size; i++) caught += settled->days.data[i].value;
+  CHECK(caught == settled->sales);
 }
 
 static crewshare_Settlement settle(const Books *books) {
@@ -82,6 +86,28 @@ static void test_slips(void) {
   CHECK(hand->member == 32 && hand->share == 20000 && hand->guarantee == 5000);
   CHECK(settled.owner.payout == 72500 && settled.owner.recovered == 10000);
   CHECK(settled.carried.common == 0 && settled.carried.crew == 0);
+  crewshare_drop_Settlement(&settled);
+}
+
+static crewshare_MixOrNone mix(int64_t species, int32_t first, int32_t last) {
+  return (crewshare_MixOrNone){true, {.species = species, .first = first, .last = last}};
+}
+
+// The logbook puts a quarter of the first lot on the second day.
+static void test_mixed_lot(void) {
+  Books books;
+  open_books(&books);
+  books.lots[0].mixed = mix(41, INT32_MIN, INT32_MAX);
+  books.lots[0].caught_on = 99;
+  crewshare_Settlement settled = settle(&books);
+  const crewshare_CatchDay *days = settled.days.data;
+  const crewshare_Sale *lots = settled.lots.data;
+
+  CHECK(settled.days.size == 2 && days[0].day == 1 && days[1].day == 2);
+  CHECK(days[0].value == 75000 && days[1].value == 125000);
+  CHECK(settled.crew.data[1].catch_aboard == 125000 && settled.crew.data[1].share == 25000);
+  CHECK(settled.lots.size == 2 && lots[0].value == 100000 && !lots[1].mixed.is_some);
+  CHECK(lots[0].mixed.is_some && lots[0].mixed.value.species == 41);
   crewshare_drop_Settlement(&settled);
 }
 
@@ -130,6 +156,9 @@ static void test_refusals(void) {
           "the threshold for the skipper's bonus is negative");
   REFUSES(loss.crew = -1, "a carried loss is negative");
   REFUSES(lots[0].price_per_kg = INT64_MAX, "a weight or a total is too large to count");
+  REFUSES(lots[1].mixed = mix(41, 2, 1), "lot 12 has a span of days that runs backward");
+  REFUSES(lots[1].mixed = mix(42, 1, 2),
+          "the logbook has nothing of lot 12's species in its span of days");
   REFUSES(logbook[1].weight = -1, "the logbook has a negative entry for species 41");
   REFUSES(logbook[1].weight = 1000000000000000000, "a weight or a total is too large to count");
 }
@@ -159,7 +188,7 @@ static void test_stopped_calls(void) {
 }
 
 // Puts each pair of extreme numbers in each pair of fields. No call may abort or fail to balance.
-static void test_extremes(void) {
+static void test_extremes(crewshare_MixOrNone first_lot) {
   const int64_t limit = 1000000000000000000;
   const int64_t extremes[] = {INT64_MIN, -1, 0, 1, 10000,
                               limit / 1000, limit / 2, limit, INT64_MAX};
@@ -170,6 +199,7 @@ static void test_extremes(void) {
       &books.crew[0].shares, &books.crew[1].shares, &books.crew[1].daily_minimum,
       &books.agreement.owner_percent, &books.agreement.recovery_percent,
       &books.agreement.skipper_bonus.percent, &books.agreement.skipper_bonus.threshold,
+      &books.logbook[0].weight, &books.logbook[1].weight, &books.logbook[1].species,
   };
 
   const size_t extreme_count = sizeof extremes / sizeof *extremes;
@@ -177,6 +207,7 @@ static void test_extremes(void) {
   for (size_t a = 0; a < choices; a++) {
     for (size_t b = 0; b < choices; b++) {
       open_books(&books);
+      books.lots[0].mixed = first_lot;
       *fields[a / extreme_count] = extremes[a % extreme_count];
       *fields[b / extreme_count] = extremes[b % extreme_count];
 
@@ -281,15 +312,51 @@ static void test_lots_and_crew_add_up(void) {
   }
 }
 
+// The processor time that it takes to settle a million lots from 52 weekly landings of 50 species.
+static clock_t time_for_landings(bool is_mixed) {
+  enum { LOTS = 1000000, WEEKS = 52, SPECIES = 50, DAYS = WEEKS * 7, ENTRIES = DAYS * SPECIES };
+  static crewshare_Lot lots[LOTS];
+  static crewshare_LogEntry logbook[ENTRIES];
+  for (int i = 0; i < LOTS; i++) {
+    int first = i % WEEKS * 7;
+    lots[i] = (crewshare_Lot){.id = i, .caught_on = i % DAYS, .weight = 41000, .price_per_kg = 333};
+    if (is_mixed) lots[i].mixed = mix(i / WEEKS % SPECIES, first, first + 6);
+  }
+
+  for (int i = 0; i < ENTRIES; i++) {
+    logbook[i] = (crewshare_LogEntry){.day = i / SPECIES, .species = i % SPECIES, .weight = i + 1};
+  }
+
+  crewshare_Stint year = {.first = 0, .last = DAYS - 1};
+  crewshare_Member hand = {.shares = 100, .stints = {&year, 1, 0}};
+  Books books = {.trip = {.lots = {lots, LOTS, 0}, .crew = {&hand, 1, 0}}};
+  if (is_mixed) books.trip.logbook = (crewshare_LogEntryList){logbook, ENTRIES, 0};
+
+  clock_t start = clock();
+  crewshare_Settlement settled = settle(&books);
+  clock_t spent = clock() - start;
+  CHECK(settled.sales == (int64_t)LOTS * 41 * 333 && settled.days.size == DAYS);
+  crewshare_drop_Settlement(&settled);
+  return spent;
+}
+
+static void test_mixed_lots_are_as_quick(void) {
+  clock_t for_dated = time_for_landings(false);
+  CHECK(time_for_landings(true) < 3 * for_dated);
+}
+
 int main(void) {
   test_slips();
+  test_mixed_lot();
   test_empty_books();
   test_refusals();
   test_unknown_sides();
   test_stopped_calls();
-  test_extremes();
+  test_extremes((crewshare_MixOrNone){0});
+  test_extremes(mix(41, 1, 2));
   test_large_trip();
   test_daily_stints();
   test_lots_and_crew_add_up();
+  test_mixed_lots_are_as_quick();
   puts("The C tests passed.");
 }
