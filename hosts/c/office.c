@@ -7,8 +7,9 @@
 // Lends an array to the library, which reads it in place.
 #define LIST(array) {.data = array, .size = sizeof array / sizeof *array}
 
-// The library knows categories and people by number, and the office keeps their names.
+// The library knows categories, species and people by number, and the office keeps their names.
 enum { FUEL, ICE, FOOD, REPAIRS };
+enum { COD, HADDOCK };
 enum { INGRID, TOMAS, MAREK };
 static const char *const names[] = {"Ingrid", "Tomas", "Marek"};
 
@@ -34,6 +35,15 @@ static void line(const char *label, int64_t cents) {
 
 static void line_if_any(const char *label, int64_t cents) {
   if (cents != 0) line(label, cents);
+}
+
+static void print_days(const crewshare_CatchDayList *days) {
+  puts("  Catch");
+  for (size_t i = 0; i < days->size; i++) {
+    char label[20];
+    snprintf(label, sizeof label, "day %" PRId32, days->data[i].day);
+    line(label, days->data[i].value);
+  }
 }
 
 static void print_account(const char *title, const crewshare_Account *account) {
@@ -78,6 +88,7 @@ static bool settle_and_print(const char *title, const crewshare_Trip *trip, crew
 
   crewshare_Settlement *settled = &result.ok;
   puts(title);
+  print_days(&settled->days);
   print_account("Common account", &settled->split.common);
   print_account("Crew account", &settled->split.crew);
   print_owner_slip(&settled->owner);
@@ -140,7 +151,43 @@ static bool settle_good_trip(crewshare_Loss *loss) {
   return settle_and_print("Days 10 to 14", &trip, loss);
 }
 
+// The auction sold this catch by species, so the logbook says which days it came from.
+static bool settle_logged_trip(crewshare_Loss *loss) {
+  crewshare_MixOrNone cod = {true, {.species = COD, .first = 20, .last = 23}};
+  crewshare_MixOrNone haddock = {true, {.species = HADDOCK, .first = 20, .last = 23}};
+  crewshare_Lot lots[] = {
+      {.id = 301, .mixed = cod, .weight = 1200000, .price_per_kg = 500},
+      {.id = 302, .mixed = cod, .weight = 1000000, .price_per_kg = 300},
+      {.id = 303, .mixed = haddock, .weight = 1500000, .price_per_kg = 200},
+  };
+  crewshare_LogEntry logbook[] = {
+      {.day = 20, .species = COD, .weight = 1000000},
+      {.day = 21, .species = COD, .weight = 600000},
+      {.day = 21, .species = HADDOCK, .weight = 400000},
+      {.day = 23, .species = COD, .weight = 400000},
+      {.day = 23, .species = HADDOCK, .weight = 1200000},
+  };
+  crewshare_Expense expenses[] = {{.category = FUEL, .amount = 200000}};
+
+  // Marek joins on day 22, so he shares in a fifth of the cod and three quarters of the haddock.
+  crewshare_Stint whole_trip[] = {{.first = 20, .last = 23}};
+  crewshare_Stint last_days[] = {{.first = 22, .last = 23}};
+  crewshare_Member crew[] = {
+      {.id = INGRID, .is_skipper = true, .shares = 150, .stints = LIST(whole_trip)},
+      {.id = TOMAS, .shares = 100, .daily_minimum = 9000, .stints = LIST(whole_trip)},
+      {.id = MAREK, .shares = 50, .stints = LIST(last_days)},
+  };
+
+  crewshare_Trip trip = {
+      .lots = LIST(lots),
+      .expenses = LIST(expenses),
+      .crew = LIST(crew),
+      .logbook = LIST(logbook),
+  };
+  return settle_and_print("Days 20 to 23", &trip, loss);
+}
+
 int main(void) {
   crewshare_Loss loss = {0};
-  return settle_poor_trip(&loss) && settle_good_trip(&loss) ? 0 : 1;
+  return settle_poor_trip(&loss) && settle_good_trip(&loss) && settle_logged_trip(&loss) ? 0 : 1;
 }

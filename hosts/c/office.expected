@@ -1,4 +1,6 @@
 Days 1 to 3
+  Catch
+    day 2                         1400.00
   Common account
     income                        1400.00
     - expenses                    2000.00
@@ -27,6 +29,10 @@ Days 1 to 3
     common                         600.00
     crew                           150.00
 Days 10 to 14
+  Catch
+    day 11                        9000.00
+    day 12                        6000.00
+    day 14                        5000.00
   Common account
     income                       20000.00
     - expenses                    3400.00
@@ -58,6 +64,36 @@ Days 10 to 14
     share                          375.00
     + guaranteed minimum            25.00
     = payout                       400.00
+  Loss carried
+    common                           0.00
+    crew                             0.00
+Days 20 to 23
+  Catch
+    day 20                        4500.00
+    day 21                        3450.00
+    day 23                        4050.00
+  Common account
+    income                       12000.00
+    - expenses                    2000.00
+    = left to divide             10000.00
+  Crew account
+    income                        6000.00
+    = left to divide              6000.00
+  Owner
+    share                         4000.00
+    = payout                      4000.00
+  Ingrid, 4 days aboard
+    catch while aboard           12000.00
+    share                         3397.50
+    = payout                      3397.50
+  Tomas, 4 days aboard
+    catch while aboard           12000.00
+    share                         2265.00
+    = payout                      2265.00
+  Marek, 2 days aboard
+    catch while aboard            4050.00
+    share                          337.50
+    = payout                       337.50
   Loss carried
     common                           0.00
     crew                             0.00
