@@ -5,19 +5,21 @@
 must only panic explicitly
 
 import ./src/auction {
-  Correction, Lot, Sale, are_lots_valid, is_sale_of, is_true_of_lots, price_lots, total_value,
+  Correction, Day, Lot, Sale, are_lots_valid, is_sale_of, is_true_of_lots, price_lots, total_value,
   worth_of,
 }
 import ./src/crew {
   Member, check_crew, has_sharer, is_crew_valid, is_minimum_valid, is_true_of_crew, minimum_of,
 }
-import ./src/days { CatchDay, catch_by_day, in_order }
+import ./src/days {
+  CatchDay, catch_by_day, draws_on, has_days, in_order, is_true_of_mix, is_value_of,
+}
 import ./src/expenses {
   CostRule, Expense, are_expenses_valid, assigned_to, has_one_side_each, is_true_of_costs,
   total_costs,
 }
 import ./src/legs { catch_aboard, caught_with, is_fair_part, legs_of, runs_of, share_out }
-import ./src/logbook { LogEntry }
+import ./src/logbook { LogEntry, is_logbook_valid }
 import ./src/money { Amount, Money, Percent, Portion, add_to, max_amount, portion_of }
 import ./src/problem { MemberId, Problem }
 import ./src/split { Account, Charges, Loss, Split, split_sales }
@@ -146,6 +148,15 @@ export fn settle(trip: Trip, agreement: Agreement, brought: Loss) -> Settlement 
     result.expenses == trip.expenses.sum(expense => expense.amount)
   }
 
+  // The days are those that the lots draw on, and they share out every cent of the sales.
+  claim if succeeds { are_days_of(result.days, trip) }
+  claim if succeeds { result.days.sum(caught => caught.value) == result.sales }
+  claim if succeeds {
+    every caught in result.days {
+      is_value_of(caught.day, caught.value.units, result.lots, trip.logbook)
+    }
+  }
+
   // The owner is paid or pays in, and never both.
   claim if succeeds { min(result.owner.payout, result.owner.top_up) == 0 }
 
@@ -186,10 +197,8 @@ export fn settle(trip: Trip, agreement: Agreement, brought: Loss) -> Settlement 
   recovery_portion = portion(agreement.recovery_percent)
   lots = price_lots(trip.lots, trip.corrections)
   sales = total_value(lots)
-  catches = catch_by_day(lots, trip.logbook)
   costs = total_costs(trip.expenses, agreement.cost_rules)
-  check_crew(trip.crew, catches)
-  days = in_order(catches)
+  days = days_of_catch(trip, lots)
   common_charges = Charges(costs.common, brought.common)
   crew_charges = Charges(costs.crew, brought.crew)
 
@@ -206,15 +215,28 @@ spec fn are_figures_valid(trip: Trip, agreement: Agreement, brought: Loss) -> Bo
   are_lots_valid(trip.lots, trip.corrections)
     and worth_of(trip.lots, trip.corrections) <= max_amount.units
     and are_expenses_valid(trip.expenses, agreement.cost_rules)
-    and is_crew_valid(trip.crew)
+    and can_be_shared(trip)
     and (every member in trip.crew { is_minimum_valid(member) })
-    and (every lot in trip.lots {
-      any member in trip.crew { member.shares > 0 and member.was_aboard(lot.caught_on) }
-    })
     and are_percents_valid(agreement)
     and agreement.skipper_bonus.threshold >= 0
     and is_loss_valid(brought)
     and has_room_for_shortfalls(trip, agreement, brought)
+}
+
+// Whether the crew and the logbook make sense, and each lot has its days and someone to share them.
+spec fn can_be_shared(trip: Trip) -> Bool {
+  is_crew_valid(trip.crew)
+    and is_logbook_valid(trip.logbook)
+    and every lot in trip.lots { has_days(lot.mixed, trip.logbook) and is_manned(lot, trip) }
+}
+
+// Whether someone with a share was aboard on each day that a lot draws on.
+spec fn is_manned(lot: Lot, trip: Trip) -> Bool {
+  every day: Day {
+    if draws_on(day, lot.caught_on, lot.mixed, trip.logbook) {
+      any member in trip.crew { member.shares > 0 and member.was_aboard(day) }
+    }
+  }
 }
 
 spec fn are_percents_valid(agreement: Agreement) -> Bool {
@@ -242,16 +264,34 @@ spec fn has_room_for_shortfalls(trip: Trip, agreement: Agreement, brought: Loss)
 // Whether the figures really have the mistake that a problem describes, in the entry that it names.
 spec fn is_true_of(problem: Problem, trip: Trip, agreement: Agreement, brought: Loss) -> Bool {
   match problem {
-    :nobody_aboard(id) => any lot in trip.lots {
-      lot.id == id
-        and every member in trip.crew { member.shares <= 0 or not member.was_aboard(lot.caught_on) }
-    }
     :bad_percent => not are_percents_valid(agreement)
     :negative_threshold => agreement.skipper_bonus.threshold < 0
     :negative_loss => brought.common < 0 or brought.crew < 0
     else => is_true_of_lots(problem, trip.lots, trip.corrections)
       or is_true_of_costs(problem, trip.expenses, agreement.cost_rules)
       or is_true_of_crew(problem, trip.crew)
+      or is_true_of_catch(problem, trip)
+  }
+}
+
+spec fn is_true_of_catch(problem: Problem, trip: Trip) -> Bool {
+  match problem {
+    :nobody_aboard(id) => any lot in trip.lots { lot.id == id and not is_manned(lot, trip) }
+    :backward_span(_) | :nothing_logged(_) => any lot in trip.lots {
+      is_true_of_mix(problem, lot.id, lot.mixed, trip.logbook)
+    }
+    :negative_entry(species) => any entry in trip.logbook {
+      entry.species == species and entry.weight < 0
+    }
+    else => false
+  }
+}
+
+// Whether the days that the lots draw on are listed once each, in order, and no other day is.
+spec fn are_days_of(days: [CatchDay], trip: Trip) -> Bool {
+  (every i in 1..days.size { days[i - 1].day < days[i].day }) and every day: Day {
+    days.any(caught => caught.day == day)
+      == trip.lots.any(lot => draws_on(day, lot.caught_on, lot.mixed, trip.logbook))
   }
 }
 
@@ -389,6 +429,50 @@ fn Bonus.earned_on(self, net: Amount) -> Amount {
   portion_of(max(net - @threshold, 0), portion(@percent))
 }
 
+// Returns the days of catch in order, and fails unless the crew has someone to share each of them.
+fn days_of_catch(trip: Trip, sales: [Sale]) -> List<CatchDay> {
+  proved require sales.sum(sale => sale.value) <= max_amount
+  proved require sales.size == trip.lots.size
+    and every i, lot in trip.lots { is_sale_of(sales[i], lot, trip.corrections) }
+  claim succeeds == can_be_shared(trip)
+  claim if fails problem {
+    is_true_of_catch(problem, trip) or is_true_of_crew(problem, trip.crew) or problem is :too_large
+  }
+
+  claim if succeeds { are_days_of(result, trip) }
+  claim if succeeds {
+    result.sum(caught => caught.value) == sales.sum(sale => sale.value)
+  }
+
+  claim if succeeds {
+    every caught in result {
+      is_value_of(caught.day, caught.value.units, sales, trip.logbook)
+    }
+  }
+
+  claim if succeeds {
+    every caught in result { has_sharer(trip.crew, caught.day) }
+  }
+
+  catches = catch_by_day(sales, trip.logbook)
+  prove every caught in catches {
+    any lot in trip.lots {
+      lot.id == caught.first_lot and draws_on(caught.day, lot.caught_on, lot.mixed, trip.logbook)
+    }
+  }
+
+  prove every lot in trip.lots {
+    every day: Day {
+      if draws_on(day, lot.caught_on, lot.mixed, trip.logbook) {
+        any caught in catches { caught.day == day }
+      }
+    }
+  }
+
+  check_crew(trip.crew, catches)
+  in_order(catches)
+}
+
 fn crew_slips(
   crew: [Member],
   days: [CatchDay],
@@ -459,6 +543,17 @@ fn owner_slip(split: Split, expenses: Amount, crew: [CrewSlip]) -> OwnerSlip {
   proved require 0 <= crew.sum(slip => slip.bonus) <= max_amount
   proved require every slip in crew { slip.bonus >= 0 and slip.guarantee >= 0 }
   claim succeeds == (crew.sum(slip => slip.guarantee) <= max_amount)
+  claim if fails problem { problem is :too_large }
+  claim if succeeds {
+    owner_slip_adds_up(result, crew) and min(result.payout, result.top_up) == 0
+  }
+
+  claim if succeeds {
+    result.share == split.owner_share
+      and result.expenses == expenses
+      and result.advanced == split.common.shortfall + split.crew.shortfall
+      and result.recovered == split.common.recovered + split.crew.recovered
+  }
 
   var guarantees: Amount = 0
   for slip in crew { guarantees = add_to(guarantees, slip.guarantee) }

@@ -4,6 +4,7 @@ import ./crewshare { Agreement, Trip, settle }
 import ./src/expenses {
   CostRule, Expense, Side, are_expenses_valid, assigned_to, has_one_side_each,
 }
+import ./src/logbook { LogEntry }
 import ./src/money { max_amount }
 import ./src/split { Loss }
 
@@ -57,6 +58,23 @@ pub proof fn owner_expenses_never_get_a_trip_refused(
   leaving_out_the_owners(other_expenses, agreement, :crew)
   if settle(trip, agreement, brought) succeeds {
     prove are_expenses_valid(other_expenses, agreement.cost_rules)
+  }
+}
+
+// The logbook only moves money between days. It can't change what there is to share.
+pub proof fn logbook_never_changes_the_totals(
+  trip: Trip,
+  other_logbook: List<LogEntry>,
+  agreement: Agreement,
+  brought: Loss,
+) {
+  claim if settle(trip, agreement, brought) returns one {
+    if settle(Trip { ..trip, logbook: other_logbook }, agreement, brought) returns other {
+      one.sales == other.sales
+        and one.owner.share == other.owner.share
+        and one.crew.sum(slip => slip.share) == other.crew.sum(slip => slip.share)
+        and one.carried == other.carried
+    }
   }
 }
 

@@ -171,6 +171,7 @@ fn price_lot(lot: Lot, change_in_grams: i128) -> Sale {
 
 pub fn total_value(sales: [Sale]) -> Amount {
   claim fails == (sales.sum(sale => sale.value) > max_amount)
+  claim if fails problem { problem is :too_large }
   claim if succeeds { result == sales.sum(sale => sale.value) }
 
   var total: Amount = 0
