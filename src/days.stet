@@ -320,6 +320,13 @@ fn add_parts(edit catches: Map<Day, Catch>, parts: [CatchDay], lot: LotId) {
   for at, part in parts {
     invariant catches.values().sum(caught => caught.value)
       == (old catches).values().sum(caught => caught.value) + parts[..at].sum(done => done.value)
+    invariant every day: Day {
+      value_so_far(day, catches) == value_so_far(day, old catches) + value_on(day, parts[..at])
+    }
+
+    invariant every day: Day {
+      catches.has(day) == ((old catches).has(day) or parts[..at].any(done => done.day == day))
+    }
 
     prove value_so_far(part.day, catches) <= catches.values().sum(caught => caught.value.units)
     prove parts[..at].sum(done => done.value) + part.value <= parts.sum(done => done.value)
