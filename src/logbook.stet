@@ -68,6 +68,7 @@ pub fn tally(logbook: [LogEntry]) -> List<LogEntry> {
   var totals = List<LogEntry>()
   in_order = logbook.sorted_by(entry => (entry.species, entry.day))
   for at, entry in in_order {
+    // The totals stay in order, since none of them comes after an entry that's still to be added.
     invariant is_tallied(totals)
     invariant every total in totals {
       every i in at..in_order.size {

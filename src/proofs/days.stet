@@ -24,12 +24,4 @@ proof fn fair_for_each_day(
 
   spec weight = entries.sum(entry => if entry.day == day { entry.weight.units } else { 0 })
   claim part_down(value, weight, whole) <= value_on(day, parts) <= part_up(value, weight, whole)
-
-  if entries.find_where(entry => entry.day == day) is some(at) {
-    prove every i, entry in entries { i == at or entry.day != day }
-    prove weight == entries[at].weight.units
-    prove value_on(day, parts) == parts[at].value.units
-  } else {
-    prove weight == 0 and value_on(day, parts) == 0
-  }
 }
