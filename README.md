@@ -1,6 +1,6 @@
 # crewshare
 
-A library for C programs that turns a boat's auction sales into owner and crew shares. Pass it one trip's lots, weight corrections, expenses and crew, with the boat's sharing agreement, and it returns a slip for everyone. It keeps nothing between calls, so the records and the payments stay with you.
+A library for C programs that turns a boat's auction sales into owner and crew shares. Pass it one trip's lots, weight corrections, expenses, crew and any logbook, with the boat's sharing agreement, and it returns a slip for everyone. It keeps nothing between calls, so the records and the payments stay with you.
 
 ## Using it
 Save this as first.c.
@@ -42,12 +42,28 @@ cc -O2 -iquote out first.c out/libcrewshare.a -pthread -o out/first
 out/first   # owner 60000, crew 90000
 ```
 
-Money is in cents, weights are in grams, and percentages are in hundredths, so 4000 is 40%. Days are counted in any numbering that goes up by one each day, which rules out numbers like 20270131. Lots, people and expense categories go by your own numbers. out/crewshare.h describes the fields.
+Money is in cents, weights are in grams, and percentages are in hundredths, so 4000 is 40%. Days are counted in any numbering that goes up by one each day, which rules out numbers like 20270131. Lots, people, species and expense categories go by your own numbers. out/crewshare.h describes the fields.
 
-For a fuller caller, build hosts/c/office.c in the same way. It settles a poor trip and then a good one, and prints [these slips](hosts/c/office.expected).
+Start each record from an initializer or from zeros, so that the fields you don't use are 0. But always set a cost rule's `side`. **A side that's left unset is common,** so the crew would pay part of an expense that you meant for the owner.
+
+For a fuller caller, build hosts/c/office.c in the same way. It settles a poor trip, a good one and one from its logbook, and prints [these slips](hosts/c/office.expected).
+
+## Lots that mix several days
+Give such a lot its species and the span of days in which it could have been caught, in place of `caught_on`, and give the trip its logbook. One trip may have both kinds of lot.
+
+```c
+enum { COD };
+crewshare_Lot lot = {.id = 1, .weight = 500000, .price_per_kg = 400,
+                     .mixed = {.is_some = true, .value = {.species = COD, .first = 1, .last = 3}}};
+crewshare_LogEntry logbook[] = {{.day = 1, .species = COD, .weight = 300000},
+                                {.day = 3, .species = COD, .weight = 100000}};
+crewshare_Trip trip = {.lots = {&lot, 1, 0}, .crew = {&hand, 1, 0}, .logbook = {logbook, 2, 0}};
+```
+
+The settlement's `days` then has 1,500.00 for day 1 and 500.00 for day 3. Without `is_some`, a lot is dated. A mixed lot is refused if nothing of its species was logged in its span, so give unlogged bycatch the main species' number.
 
 ## How a trip is settled
-1. **Sales.** Each lot is worth its corrected weight times its price.
+1. **Sales.** Each lot is worth its corrected weight times its price. Mixed lots with the same species and span are added together, and divided among the span's days by that species' logged weights. The settlement lists each day's value.
 2. **The common account** pays the common expenses out of the sales, and then any common loss from earlier trips. The agreement can limit how much of what's left goes to a loss.
 3. **The split.** The owner's share is a percentage of the rest.
 4. **The crew's account** gets the remainder, and pays the crew's expenses and any crew loss in the same way.
@@ -55,35 +71,39 @@ For a fuller caller, build hosts/c/office.c in the same way. It settles a poor t
 6. **The owner's share** pays the owner's expenses, the skipper's bonus, whatever brings each crew member up to their minimum, and any expenses that the two accounts couldn't cover. If it isn't enough, the owner tops it up.
 7. **The carried loss** grows only by what the two accounts couldn't cover.
 
-NOTES.md has the smaller rules, such as rounding, and the questions that are still open.
+NOTES.md has the smaller rules, such as rounding.
 
 ## What's proved
 For every trip that the library settles, with a crew of any size:
 - Sales plus the owner's top-up equal expenses, recovered losses and payouts, to the cent. The sales are the corrected lots' values, and the expenses are all those that were passed in.
+- The days of catch are listed in order, each once. They're exactly the days on which a lot is dated, or on which a mixed lot's species has some weight logged within its span, and their values add up to the sales.
+- Each day is worth its dated lots, plus its part by logged weight of each species and span's mixed lots. That's no less than if each part were rounded down to a cent, and no more than if each were rounded up. So a day gets nothing of a mixed lot unless it's in the span and has that species logged.
+- If two such trips differ only in the logbook, they have the same sales, owner's share, total of crew shares and carried loss.
 - Each expense comes off the side that the agreement names, the owner's share is the agreed percentage, and the crew's shares add up to all that their account left.
 - The bonuses and guarantees on the owner's slip are the totals of those on the crew's slips. The owner's share, less each charge that the slip shows, is exactly the payout or the top-up.
 - If two such trips differ only in the owner's expenses, they have the same crew slips and carry the same loss.
 - The crew's money is divided by value among the *runs* of catch days with the same people aboard, and each run's part among those people in the ratio of their shares. Nobody gets less than if each of those divisions were rounded down to a cent, or more than if each were rounded up.
 - Someone who was aboard for all of a shipmate's catch gets at least as much for each share as the shipmate does, give or take a cent on each slip for each run.
-- The bonus is the agreed percentage of what the common account has left above the threshold. It's divided in the same way, evenly among the skippers aboard, and all of it is paid if there was a skipper aboard for every lot.
-- Nobody's share or bonus is more than the value of the catch made while they were aboard. Someone who was aboard for a tenth of the catch gets at most a tenth of the crew's shares, plus rounding of at most a cent for each lot.
+- The bonus is the agreed percentage of what the common account has left above the threshold. It's divided in the same way, evenly among the skippers aboard, and all of it is paid if there was a skipper aboard on every day of catch.
+- Nobody's share or bonus is more than the value of the days of catch on which they were aboard. Someone who was aboard for a tenth of the catch gets at most a tenth of the crew's shares, plus rounding of at most a cent for each day of catch.
 - Each crew member is paid their share and bonus, or their minimum if that's more, and never a negative amount. Only a skipper gets a bonus.
 - Each account repays all of the loss that was brought in, or the agreed percentage of what it has left after its expenses if that's less. What's carried is exactly what's still owed, and is never too large to bring to the next trip.
 
 For any figures at all:
 - A trip that has any of the mistakes in NOTES.md is never settled. A trip that has none is never refused, so long as the crew's minimums add up to at most 10^18 cents.
-- Unless it says that something is too large, a refusal describes a mistake that the figures really have, and any lot, crew member or category that it names is at fault.
+- Unless it says that something is too large, a refusal describes a mistake that the figures really have, and any lot, crew member, category or species that it names is at fault.
 - Changing the owner's expenses can't get a trip refused, unless one of them is negative or they add up to more than 10^18 cents.
 - The library's own code can't overflow or read out of range.
 
 The proofs are about one call that returns, or compare two. They rely on what the standard library claims of its routines, and stop at the C interface. Passing each settlement's `carried` to the next trip, once, is up to the office.
 
 ## What's only tested
-- Who gets each odd cent. Every slip is compared to the cent with a plain model, on generated seasons with up to 40 crew.
+- Which day and which person gets each odd cent. Every day and slip is compared to the cent with a plain model, on generated seasons with up to 40 crew.
+- That a refusal names the first lot at fault, where there are several.
 - That "too large" is given only when something is, and the words in which `crewshare_explain` puts each reason.
 - That the routines it takes from the standard library never abort a call.
 - The C interface, including that each `side` that isn't one of the header's constants is refused.
-- Speed. A year's trip with a million lots and a crew of 365 takes under a second, even with a stint for each day aboard. Time grows with the lots, and with the days of catch times the crew's stints.
+- Speed. A year's trip with a million lots and a crew of 365 takes under a second, even with a stint for each day aboard. A million mixed lots, from 52 weekly landings of 50 species, take about as long as a million dated ones. Time grows with the lots and the logbook, with the logged days in each different species and span, and with the days of catch times the crew's stints.
 
 ## What's checked at run time, or not at all
 Running out of memory aborts the process. So does passing `crewshare_explain` a problem that you made yourself, if its `kind` isn't one of the header's constants. To survive either, make the call inside `crewshare_TRY`, as `test_stopped_calls` does in hosts/c/tests.c.

@@ -19,7 +19,8 @@ export const last_side: Side = :owner
 pub data CostRule {
   category: Category,
   // One of the Side constants. It's a plain byte so that a wrong number can be refused with a
-  // reason. As a Side, it would abort the caller before the library saw it.
+  // reason. As a Side, it would abort the caller before the library saw it. Left unset, it's
+  // common.
   side: u8,
 }
 
