@@ -237,12 +237,8 @@ fn batches_of(sales: [Sale]) -> List<Batch> {
       any done in sales { done.lot == batch.first_lot and origin_of(done) == origin }
     }
 
-    origin = origin_of(sale)
-    batches.get_or_insert(origin, Batch {
-      origin,
-      value: 0,
-      first_lot: sale.lot,
-    }).value += sale.value
+    blank = Batch { origin: origin_of(sale), value: 0, first_lot: sale.lot }
+    batches.get_or_insert(blank.origin, blank).value += sale.value
   }
 
   batches.values()
