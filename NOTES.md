@@ -1,7 +1,8 @@
 # Notes
 
 ## Open questions
-None.
+1. **May personal charges take someone's pay below their guaranteed minimum?** The ticket says that charges come off the payout, and doesn't mention rule 4 below. So that rule is kept, and they may not: a hand with a share of 1,500.00, a minimum of 1,400.00 and charges of 250.00 has 100.00 taken off, and is paid 1,400.00. Someone who's paid just their minimum, such as a trainee, never has anything taken off. If the minimum is meant to be before charges, rule 4 has to change.
+2. **What becomes of charges that the pay can't cover?** The trip is still settled, and they stay owing in the member's account, which the office keeps. It may pass them in again with a later trip. They aren't added to the carried loss, which shipmates would repay.
 
 ## What must always hold
 1. Sales plus any owner top-up equal expenses, recovered losses and payouts, to the cent.
@@ -12,6 +13,8 @@ None.
 6. A mistake in the office's figures is refused with a reason, and doesn't crash the office program.
 7. Every cent of a mixed lot goes to a day in its span on which its species was logged, and the days' values add up to the sales.
 8. Changing only the logbook never changes a settled trip's sales, owner's share, total of crew shares or carried loss.
+9. The owner gets exactly what's taken off the crew's slips.
+10. One member's charges never change a shipmate's slip.
 
 ## Other rules
 - A lot is dated or mixed. A mixed lot gives a species and a span of days, which includes both ends and may be far wider than the trip. Its `caught_on` is ignored.
@@ -32,9 +35,13 @@ None.
 - A minimum is the daily figure times the days aboard, and is compared with the whole trip's share and bonus together.
 - The bonus is a percentage of what the common account has left above the threshold. It's spread over the catch as shares are, and skippers who were aboard together divide it evenly. The part for catch made with no skipper aboard stays with the owner.
 - The owner pays the bonus and the guaranteed minimums, and never gets them back from a later trip.
+- A member's personal charges are one amount for the trip, which is 0.00 if it's unset. They come off whatever the share and bonus leave above the member's minimum, or above 0.00 if there's none. The slip shows only what was taken off.
+- The owner's slip shows the total that was taken off. It lowers any top-up first, and the rest adds to the owner's payout.
+- Personal charges aren't a trip expense, and play no part in the accounts, a share, a bonus, a guarantee or the carried loss.
+- Negative personal charges are refused, and the member is named. So take a refund off the member's account first.
 - A recovered loss goes to the owner, who advanced it. It's shown apart from the owner's payout and top-up, so one slip can have both a recovered loss and a top-up.
 - A loss counts as repaid even if the owner's own guarantee pays for it, as when recovering it takes a hand's whole share and the owner makes that up to their minimum.
 - A loss bears no interest and never expires. The crew's loss belongs to the boat's crew as a whole, and doesn't follow someone who leaves.
 - A lot, a crew member or a category that's listed twice is refused.
 - A negative price, number of shares, minimum, threshold or loss is refused. So is a weight that's negative before or after its corrections, and a percentage that isn't from 0 to 100.
-- The sales, each side's expenses, each loss that's brought in or carried on, each minimum and the total of the guarantees may be at most 10^18 cents, so that every sum fits in 64 bits. A corrected weight has to fit too, and the whole logbook, used or not, may weigh at most 10^18 grams. Anything larger is refused.
+- The sales, each side's expenses, each loss that's brought in or carried on, each minimum, the total of the guarantees and the total of the personal charges, taken off or not, may be at most 10^18 cents, so that every sum fits in 64 bits. A corrected weight has to fit too, and the whole logbook, used or not, may weigh at most 10^18 grams. Anything larger is refused.
