@@ -9,7 +9,8 @@ import ./src/auction {
   worth_of,
 }
 import ./src/crew {
-  Member, check_crew, has_sharer, is_crew_valid, is_minimum_valid, is_true_of_crew, minimum_of,
+  Member, check_charges, check_crew, has_sharer, is_crew_valid, is_minimum_valid, is_true_of_crew,
+  minimum_of,
 }
 import ./src/days {
   CatchDay, catch_by_day, draws_on, has_days, in_order, is_true_of_mix, is_value_of,
@@ -199,6 +200,7 @@ export fn settle(trip: Trip, agreement: Agreement, brought: Loss) -> Settlement 
   sales = total_value(lots)
   costs = total_costs(trip.expenses, agreement.cost_rules)
   days = days_of_catch(trip, lots)
+  check_charges(trip.crew)
   common_charges = Charges(costs.common, brought.common)
   crew_charges = Charges(costs.crew, brought.crew)
 

@@ -2,7 +2,7 @@
 
 import ./auction { Day }
 import ./days { Catch }
-import ./money { Amount, Money, max_amount }
+import ./money { Amount, Money, add_to, max_amount }
 import ./problem { MemberId, Problem }
 
 // An unbroken run of days aboard, which includes both its first and its last. Each is a day number,
@@ -21,6 +21,8 @@ pub data Member {
   daily_minimum: Money,
   // These may come in any order, but mustn't overlap.
   stints: List<Stint>,
+  // What they owe the owner for goods from the boat's stores. It may be 0. In C, it's in cents.
+  personal_charges: Money = 0,
 }
 
 pub fn Member.was_aboard(self, day: Day) -> Bool {
@@ -153,6 +155,15 @@ pub fn check_crew(crew: [Member], catches: [Catch]) {
   for caught in catches {
     // This is most likely a wrong date, and to carry on would give the crew's part to someone else.
     if not has_sharer(crew, caught.day) { fail Problem.nobody_aboard(caught.first_lot) }
+  }
+}
+
+// Fails if anyone's personal charges are negative, or if they come to more than can be counted.
+pub fn check_charges(crew: [Member]) {
+  var total: Amount = 0
+  for member in crew {
+    if member.personal_charges < 0 { fail Problem.negative_charges(member.id) }
+    total = add_to(total, member.personal_charges)
   }
 }
 

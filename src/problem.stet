@@ -34,6 +34,7 @@ pub type Problem =
   | negative_entry(Species)
   | backward_span(LotId)
   | nothing_logged(LotId)
+  | negative_charges(MemberId)
 
 pub Problem is Shown {
   fn text(self) -> Text {
@@ -58,6 +59,7 @@ pub Problem is Shown {
       :negative_entry(species) => "the logbook has a negative entry for species {species}"
       :backward_span(lot) => "lot {lot} has a span of days that runs backward"
       :nothing_logged(lot) => "the logbook has nothing of lot {lot}'s species in its span of days"
+      :negative_charges(member) => "crew member {member} has negative personal charges"
     }
   }
 }

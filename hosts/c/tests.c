@@ -161,6 +161,8 @@ static void test_refusals(void) {
           "the logbook has nothing of lot 12's species in its span of days");
   REFUSES(logbook[1].weight = -1, "the logbook has a negative entry for species 41");
   REFUSES(logbook[1].weight = 1000000000000000000, "a weight or a total is too large to count");
+  REFUSES(crew[1].personal_charges = -1, "crew member 32 has negative personal charges");
+  REFUSES(crew[1].personal_charges = INT64_MAX, "a weight or a total is too large to count");
 }
 
 // The field is a byte, so C can put any of 256 numbers in it.
