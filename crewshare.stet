@@ -69,12 +69,15 @@ pub data CrewSlip {
   bonus: Money,
   // What the owner adds to bring them up to their minimum.
   guarantee: Money,
-  // What to pay them.
+  // What to pay them, once `charges_taken` has come off.
   payout: Money,
+  // What came off for their personal charges, to mark paid in their account. It's less than the
+  // charges if those would take them below their minimum, or below 0, and the rest is still owed.
+  charges_taken: Money,
 }
 
-// The owner's share, less all that's charged to it, is a payout or else a top-up. In C, it's all in
-// cents.
+// The owner's share, less all that it has to pay and plus `charges_taken`, is a payout or else a
+// top-up. In C, it's all in cents.
 pub data OwnerSlip {
   share: Money,
   expenses: Money,
@@ -90,6 +93,8 @@ pub data OwnerSlip {
   top_up: Money,
   // Earlier losses that this trip repays. Pay this to the owner too, as it isn't in `payout`.
   recovered: Money,
+  // The personal charges that came off the crew's slips. `payout` and `top_up` already count this.
+  charges_taken: Money,
 }
 
 // Everything that was worked out for one trip. In C, its money is in cents.
@@ -526,7 +531,9 @@ fn crew_slips(
     invariant slips.sum(slip => slip.bonus) == bonuses[..i].sum()
 
     (share, bonus) = (shares[i], bonuses[i])
-    guarantee = max(member.minimum() - share - bonus, 0)
+    above_minimum = share + bonus - member.minimum()
+    guarantee = max(-above_minimum, 0)
+    charges_taken = min(member.personal_charges, max(above_minimum, 0))
     slips.push(CrewSlip {
       member: member.id,
       days_aboard: member.days_aboard(),
@@ -534,7 +541,8 @@ fn crew_slips(
       share,
       bonus,
       guarantee,
-      payout: share + bonus + guarantee,
+      payout: share + bonus + guarantee - charges_taken,
+      charges_taken,
     })
   }
 
@@ -562,7 +570,8 @@ fn owner_slip(split: Split, expenses: Amount, crew: [CrewSlip]) -> OwnerSlip {
 
   bonuses = crew.sum(slip => slip.bonus)
   advanced = split.common.shortfall + split.crew.shortfall
-  balance = split.owner_share - expenses - bonuses - guarantees - advanced
+  charges_taken = crew.sum(slip => slip.charges_taken)
+  balance = split.owner_share - expenses - bonuses - guarantees - advanced + charges_taken
   OwnerSlip {
     share: split.owner_share,
     expenses,
@@ -572,5 +581,6 @@ fn owner_slip(split: Split, expenses: Amount, crew: [CrewSlip]) -> OwnerSlip {
     payout: max(balance, 0),
     top_up: max(-balance, 0),
     recovered: split.common.recovered + split.crew.recovered,
+    charges_taken,
   }
 }
