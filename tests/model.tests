@@ -22,7 +22,14 @@ type Hands = List<DraftHand> where it.size <= 40
 data DraftMix { fish: Fish, first: SpanDay, last: SpanDay }
 data DraftLot { day: TripDay, grams: Grams, reweighed: Grams?, price: Cents, mix: DraftMix? = none }
 data DraftEntry { day: TripDay, fish: Fish, grams: Grams }
-data DraftHand { is_skipper: Bool, shares: Shares, minimum: Cents, aboard: [Bool; 4] }
+
+data DraftHand {
+  is_skipper: Bool,
+  shares: Shares,
+  minimum: Cents,
+  aboard: [Bool; 4],
+  owes: Cents = 0,
+}
 
 data DraftTrip {
   lots: List<DraftLot>,
@@ -51,8 +58,14 @@ fn DraftHand.member(self, id: Int) -> Member {
     if is_aboard { stints.push(Stint { first: Day(day), last: Day(day) }) }
   }
 
-  daily_minimum = Money.units(@minimum)
-  Member { id: MemberId(id), is_skipper: @is_skipper, shares: @shares, daily_minimum, stints }
+  Member {
+    id: MemberId(id),
+    is_skipper: @is_skipper,
+    shares: @shares,
+    daily_minimum: Money.units(@minimum),
+    stints,
+    personal_charges: Money.units(@owes),
+  }
 }
 
 fn DraftTrip.trip(self) -> Trip {
@@ -275,12 +288,15 @@ fn check_trip(draft: DraftTrip, terms: DraftTerms, brought: Loss, settled: Settl
     expect draft.is_part(parts, slip.share, pool, hand, by_shares)
     expect draft.is_part(parts, slip.bonus, bonus, hand, by_skippers)
     expect slip.guarantee.units == max(hand.minimum * days - shares[i] - bonuses[i], 0)
-    expect slip.payout.units == max(shares[i] + bonuses[i], hand.minimum * days)
+    expect slip.payout.units == max(shares[i] + bonuses[i] - hand.owes, hand.minimum * days)
+    expect slip.charges_taken.units
+      == max(shares[i] + bonuses[i], hand.minimum * days) - slip.payout.units
   }
 
   expect settled.owner.expenses.units == draft.spent(:owner)
   expect settled.owner.bonuses.units == bonuses.sum()
   expect settled.owner.guarantees == settled.crew.sum(slip => slip.guarantee)
+  expect settled.owner.charges_taken == settled.crew.sum(slip => slip.charges_taken)
   expect settled.owner.advanced.units
     == max(common_loss - brought.common.units, 0) + max(crew_loss - brought.crew.units, 0)
 
@@ -350,6 +366,23 @@ test "a large crew's odd cents agree with the model" {
   draft = DraftTrip { lots, bills: [(:common, 3), (:owner, 1_000_000)], hands }
   terms = DraftTerms { owner: 40, recovery: 50, bonus: 10, threshold: 5 }
   loss = Loss { common: 0.11, crew: 0.07 }
+  check_trip(draft, terms, loss, settle(draft.trip(), terms.agreement(), loss))
+}
+
+// A generated hand seldom earns more than their minimum, and then has nothing taken off.
+test "charges that are taken in full, in part or not at all agree with the model" (
+  terms: DraftTerms,
+  owed: [Cents; 6],
+  price: Cents,
+) {
+  hands = List.filled_by(owed.size, i => {
+    minimum = Cents(price * (i % 3) / 8)
+    DraftHand { is_skipper: i < 2, shares: 100, minimum, aboard: [true; 4], owes: owed[i] }
+  })
+
+  lot = DraftLot { day: 0, grams: 6000, reweighed: none, price }
+  draft = DraftTrip { lots: [lot], bills: [(:owner, 500_000)], hands }
+  loss = Loss { common: 0, crew: 0 }
   check_trip(draft, terms, loss, settle(draft.trip(), terms.agreement(), loss))
 }
 

@@ -111,6 +111,21 @@ static void test_mixed_lot(void) {
   crewshare_drop_Settlement(&settled);
 }
 
+// The second hand is paid just their minimum, so nothing comes off it.
+static void test_personal_charges(void) {
+  Books books;
+  open_books(&books);
+  books.crew[0].personal_charges = 12050;
+  books.crew[1].personal_charges = 4525;
+  crewshare_Settlement settled = settle(&books);
+  const crewshare_CrewSlip *skipper = &settled.crew.data[0], *hand = &settled.crew.data[1];
+
+  CHECK(skipper->share == 60000 && skipper->charges_taken == 12050 && skipper->payout == 50450);
+  CHECK(hand->guarantee == 5000 && hand->charges_taken == 0 && hand->payout == 25000);
+  CHECK(settled.owner.charges_taken == 12050 && settled.owner.payout == 84550);
+  crewshare_drop_Settlement(&settled);
+}
+
 static void test_empty_books(void) {
   crewshare_Settlement settled = settle(&(Books){0});
   CHECK(settled.sales == 0 && settled.crew.size == 0 && settled.owner.top_up == 0);
@@ -202,6 +217,7 @@ static void test_extremes(crewshare_MixOrNone first_lot) {
       &books.agreement.owner_percent, &books.agreement.recovery_percent,
       &books.agreement.skipper_bonus.percent, &books.agreement.skipper_bonus.threshold,
       &books.logbook[0].weight, &books.logbook[1].weight, &books.logbook[1].species,
+      &books.crew[0].personal_charges, &books.crew[1].personal_charges,
   };
 
   const size_t extreme_count = sizeof extremes / sizeof *extremes;
@@ -350,6 +366,7 @@ static void test_mixed_lots_are_as_quick(void) {
 int main(void) {
   test_slips();
   test_mixed_lot();
+  test_personal_charges();
   test_empty_books();
   test_refusals();
   test_unknown_sides();
