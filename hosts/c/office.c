@@ -62,6 +62,7 @@ static void print_owner_slip(const crewshare_OwnerSlip *slip) {
   line_if_any("- skipper's bonus", slip->bonuses);
   line_if_any("- guaranteed minimums", slip->guarantees);
   line_if_any("- advanced", slip->advanced);
+  line_if_any("+ crew's personal charges", slip->charges_taken);
   if (slip->top_up > 0) line("= to pay in", slip->top_up);
   else line("= payout", slip->payout);
   line_if_any("earlier losses repaid", slip->recovered);
@@ -73,6 +74,7 @@ static void print_crew_slip(const crewshare_CrewSlip *slip) {
   line("share", slip->share);
   line_if_any("+ skipper's bonus", slip->bonus);
   line_if_any("+ guaranteed minimum", slip->guarantee);
+  line_if_any("- personal charges", slip->charges_taken);
   line("= payout", slip->payout);
 }
 
@@ -133,12 +135,13 @@ static bool settle_good_trip(crewshare_Loss *loss) {
       {.category = REPAIRS, .amount = 125000},
   };
 
-  // Marek joins on day 13, so he shares only in lot 203.
+  // Marek joins on day 13, so he shares only in lot 203. Tomas had oilskins from the stores.
   crewshare_Stint whole_trip[] = {{.first = 10, .last = 14}};
   crewshare_Stint last_days[] = {{.first = 13, .last = 14}};
   crewshare_Member crew[] = {
       {.id = INGRID, .is_skipper = true, .shares = 150, .stints = LIST(whole_trip)},
-      {.id = TOMAS, .shares = 100, .daily_minimum = 9000, .stints = LIST(whole_trip)},
+      {.id = TOMAS, .shares = 100, .daily_minimum = 9000, .stints = LIST(whole_trip),
+       .personal_charges = 20000},
       {.id = MAREK, .shares = 50, .daily_minimum = 20000, .stints = LIST(last_days)},
   };
 

@@ -48,7 +48,8 @@ Days 10 to 14
     - own expenses                1250.00
     - skipper's bonus              300.00
     - guaranteed minimums           25.00
-    = payout                      4825.00
+    + crew's personal charges      200.00
+    = payout                      5025.00
     earlier losses repaid          750.00
   Ingrid, 5 days aboard
     catch while aboard           20000.00
@@ -58,7 +59,8 @@ Days 10 to 14
   Tomas, 5 days aboard
     catch while aboard           20000.00
     share                         3450.00
-    = payout                      3450.00
+    - personal charges             200.00
+    = payout                      3250.00
   Marek, 2 days aboard
     catch while aboard            5000.00
     share                          375.00
