@@ -9,8 +9,8 @@ import ./src/auction {
   worth_of,
 }
 import ./src/crew {
-  Member, check_charges, check_crew, has_sharer, is_crew_valid, is_minimum_valid, is_true_of_crew,
-  minimum_of,
+  Member, are_charges_valid, check_charges, check_crew, has_sharer, is_crew_valid, is_minimum_valid,
+  is_true_of_crew, minimum_of,
 }
 import ./src/days {
   CatchDay, catch_by_day, draws_on, has_days, in_order, is_true_of_mix, is_value_of,
@@ -163,6 +163,13 @@ export fn settle(trip: Trip, agreement: Agreement, brought: Loss) -> Settlement 
     }
   }
 
+  // Whatever they owe, nobody in the crew is asked for money or paid less than their minimum.
+  claim if succeeds {
+    result.crew.size == trip.crew.size and every i, member in trip.crew {
+      result.crew[i].payout >= 0 and result.crew[i].payout.units >= minimum_of(member)
+    }
+  }
+
   // The owner is paid or pays in, and never both.
   claim if succeeds { min(result.owner.payout, result.owner.top_up) == 0 }
 
@@ -224,6 +231,7 @@ spec fn are_figures_valid(trip: Trip, agreement: Agreement, brought: Loss) -> Bo
     and are_expenses_valid(trip.expenses, agreement.cost_rules)
     and can_be_shared(trip)
     and (every member in trip.crew { is_minimum_valid(member) })
+    and are_charges_valid(trip.crew)
     and are_percents_valid(agreement)
     and agreement.skipper_bonus.threshold >= 0
     and is_loss_valid(brought)
@@ -302,13 +310,19 @@ spec fn are_days_of(days: [CatchDay], trip: Trip) -> Bool {
   }
 }
 
-// Whether the owner is charged just what the crew's slips show, and the slip's lines come to its
+// Whether the owner pays and gets just what the crew's slips show, and the slip's lines come to its
 // payout or top-up.
 spec fn owner_slip_adds_up(owner: OwnerSlip, crew: [CrewSlip]) -> Bool {
   owner.bonuses == crew.sum(slip => slip.bonus)
     and owner.guarantees == crew.sum(slip => slip.guarantee)
+    and owner.charges_taken == crew.sum(slip => slip.charges_taken)
     and owner.payout - owner.top_up
-      == owner.share - owner.expenses - owner.bonuses - owner.guarantees - owner.advanced
+      == owner.share
+        - owner.expenses
+        - owner.bonuses
+        - owner.guarantees
+        - owner.advanced
+        + owner.charges_taken
 }
 
 // Whether each expense came off its own side, and the crew's shares add up to all that theirs left.
@@ -348,12 +362,13 @@ spec fn recovers_as_agreed(account: Account, loss: Money, percent: Percent) -> B
   account.recovered.units == min(loss.units, surplus * percent.units / 10_000)
 }
 
-// Whether each crew member has a slip that keeps to their days aboard and their minimum.
+// Whether each crew member has a slip that keeps to their days aboard, minimum and charges.
 spec fn are_slips_for(slips: [CrewSlip], crew: [Member], days: [CatchDay]) -> Bool {
   slips.size == crew.size and every i, member in crew {
     slips[i].member == member.id
       and keeps_to_own_catch(slips[i], member, days)
       and meets_minimum(slips[i], member)
+      and takes_own_charges(slips[i], member)
   }
 }
 
@@ -418,12 +433,20 @@ spec fn is_bonus_paid(slips: [CrewSlip], earned: Int, crew: [Member], days: [Cat
   if was_skippered { paid == earned } else { paid <= earned }
 }
 
-// The payout is what they earned, or their minimum if that's more.
+// The payout is what they earned less their charges, or their minimum if that's more. The guarantee
+// takes no account of the charges.
 spec fn meets_minimum(slip: CrewSlip, member: Member) -> Bool {
+  earned = slip.share.units + slip.bonus.units
+  minimum = member.daily_minimum.units * slip.days_aboard
   slip.days_aboard == member.stints.sum(stint => stint.last - stint.first + 1)
-    and slip.payout.units
-      == max(slip.share.units + slip.bonus.units, member.daily_minimum.units * slip.days_aboard)
-    and slip.payout == slip.share + slip.bonus + slip.guarantee
+    and slip.payout.units == max(earned - member.personal_charges.units, minimum)
+    and earned + slip.guarantee.units == max(earned, minimum)
+}
+
+// The slip shows just what came off the pay, which is never more than they owe.
+spec fn takes_own_charges(slip: CrewSlip, member: Member) -> Bool {
+  slip.payout + slip.charges_taken == slip.share + slip.bonus + slip.guarantee
+    and 0 <= slip.charges_taken <= member.personal_charges
 }
 
 // Says what's wrong, in English.
@@ -491,6 +514,7 @@ fn crew_slips(
     and skipper_bonus <= days.sum(caught => caught.value)
   proved require every member in crew { member.shares >= 0 }
   proved require every caught in days { has_sharer(crew, caught.day) }
+  proved require are_charges_valid(crew)
   claim succeeds == every member in crew { is_minimum_valid(member) }
   claim if fails problem { is_true_of_crew(problem, crew) or problem is :too_large }
   claim if succeeds {
@@ -506,13 +530,14 @@ fn crew_slips(
   claim if succeeds { nobody_is_passed_over(result, crew, days) }
   claim if succeeds { result.sum(slip => slip.share) == pool }
   claim if succeeds {
-    result.sum(slip => slip.payout)
+    result.sum(slip => slip.payout) + result.sum(slip => slip.charges_taken)
       == pool + result.sum(slip => slip.bonus) + result.sum(slip => slip.guarantee)
   }
 
   claim if succeeds { are_bonuses_fair(result, skipper_bonus.units, crew, days) }
   claim if succeeds { is_bonus_paid(result, skipper_bonus.units, crew, days) }
   claim if succeeds { result.sum(slip => slip.bonus) <= skipper_bonus }
+  claim if succeeds { result.sum(slip => slip.charges_taken) <= max_amount }
 
   legs = legs_of(days, crew)
   shares = share_out(pool, legs, crew.map(member => member.shares))
@@ -524,6 +549,8 @@ fn crew_slips(
     invariant every earlier in crew[..i] { is_minimum_valid(earlier) }
     invariant slips.sum(slip => slip.guarantee).units
       <= crew[..i].sum(earlier => minimum_of(earlier))
+    invariant slips.sum(slip => slip.charges_taken)
+      <= crew[..i].sum(earlier => earlier.personal_charges)
     invariant are_slips_for(slips, crew[..i], days)
     invariant every slip in slips { is_in_proportion(slip, pool, days) }
     invariant every at, slip in slips { slip.share == shares[at] and slip.bonus == bonuses[at] }
@@ -551,7 +578,11 @@ fn crew_slips(
 
 fn owner_slip(split: Split, expenses: Amount, crew: [CrewSlip]) -> OwnerSlip {
   proved require 0 <= crew.sum(slip => slip.bonus) <= max_amount
-  proved require every slip in crew { slip.bonus >= 0 and slip.guarantee >= 0 }
+  proved require crew.sum(slip => slip.charges_taken) <= max_amount
+  proved require every slip in crew {
+    slip.bonus >= 0 and slip.guarantee >= 0 and slip.charges_taken >= 0
+  }
+
   claim succeeds == (crew.sum(slip => slip.guarantee) <= max_amount)
   claim if fails problem { problem is :too_large }
   claim if succeeds {

@@ -115,6 +115,7 @@ spec fn is_true_of_member(problem: Problem, member: Member) -> Bool {
   match problem {
     :negative_shares(id) => member.id == id and member.shares < 0
     :negative_minimum(id) => member.id == id and member.daily_minimum < 0
+    :negative_charges(id) => member.id == id and member.personal_charges < 0
     :bad_stints(id) => member.id == id and not are_stints_valid(member.stints)
     else => false
   }
@@ -158,8 +159,16 @@ pub fn check_crew(crew: [Member], catches: [Catch]) {
   }
 }
 
+pub spec fn are_charges_valid(crew: [Member]) -> Bool {
+  (every member in crew { member.personal_charges >= 0 })
+    and crew.sum(member => member.personal_charges) <= max_amount
+}
+
 // Fails if anyone's personal charges are negative, or if they come to more than can be counted.
 pub fn check_charges(crew: [Member]) {
+  claim succeeds == are_charges_valid(crew)
+  claim if fails problem { is_true_of_crew(problem, crew) or problem is :too_large }
+
   var total: Amount = 0
   for member in crew {
     if member.personal_charges < 0 { fail Problem.negative_charges(member.id) }
