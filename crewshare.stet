@@ -4,13 +4,15 @@
 // `split_by_weights` has guards that aren't proved.
 must only panic explicitly
 
+part src/proofs/crewshare
+
 import ./src/auction {
   Correction, Day, Lot, Sale, are_lots_valid, is_sale_of, is_true_of_lots, price_lots, total_value,
   worth_of,
 }
 import ./src/crew {
-  Member, are_charges_valid, check_charges, check_crew, has_sharer, is_crew_valid, is_minimum_valid,
-  is_true_of_crew, minimum_of,
+  Member, are_charges_valid, check_charges, check_crew, differ_only_in_charges, has_sharer,
+  is_crew_valid, is_minimum_valid, is_true_of_crew, minimum_of,
 }
 import ./src/days {
   CatchDay, catch_by_day, draws_on, has_days, in_order, is_true_of_mix, is_value_of,
@@ -19,7 +21,9 @@ import ./src/expenses {
   CostRule, Expense, are_expenses_valid, assigned_to, has_one_side_each, is_true_of_costs,
   total_costs,
 }
-import ./src/legs { catch_aboard, caught_with, is_fair_part, legs_of, runs_of, share_out }
+import ./src/legs {
+  catch_aboard, caught_with, is_fair_part, legs_ignore_charges, legs_of, runs_of, share_out,
+}
 import ./src/logbook { LogEntry, is_logbook_valid }
 import ./src/money { Amount, Money, Percent, Portion, add_to, max_amount, portion_of }
 import ./src/problem { MemberId, Problem }
@@ -503,6 +507,22 @@ fn days_of_catch(trip: Trip, sales: [Sale]) -> List<CatchDay> {
   in_order(catches)
 }
 
+// Whether, to the odd cent, the shares and bonuses depend on the crew only through the legs and the
+// weights.
+spec fn are_cut_from_legs(
+  slips: List<CrewSlip>,
+  crew: List<Member>,
+  days: List<CatchDay>,
+  pool: Amount,
+  bonus: Amount,
+) -> Bool {
+  opaque
+  legs = legs_of(days, crew)
+  slips.map(slip => slip.share) == share_out(pool, legs, crew.map(member => member.shares))
+    and slips.map(slip => slip.bonus)
+      == share_out(bonus, legs, crew.map(member => if member.is_skipper { 1 } else { 0 }))
+}
+
 fn crew_slips(
   crew: [Member],
   days: [CatchDay],
@@ -538,6 +558,7 @@ fn crew_slips(
   claim if succeeds { is_bonus_paid(result, skipper_bonus.units, crew, days) }
   claim if succeeds { result.sum(slip => slip.bonus) <= skipper_bonus }
   claim if succeeds { result.sum(slip => slip.charges_taken) <= max_amount }
+  claim if succeeds { are_cut_from_legs(result, crew, days, pool, skipper_bonus) }
 
   legs = legs_of(days, crew)
   shares = share_out(pool, legs, crew.map(member => member.shares))

@@ -1,6 +1,7 @@
 // Rules that compare two settlements.
 
-import ./crewshare { Agreement, Trip, settle }
+import ./crewshare { Agreement, Trip, earnings_ignore_charges, settle }
+import ./src/crew { Member, differ_only_in_charges }
 import ./src/expenses {
   CostRule, Expense, Side, are_expenses_valid, assigned_to, has_one_side_each,
 }
@@ -76,6 +77,43 @@ pub proof fn logbook_never_changes_the_totals(
         and one.carried == other.carried
     }
   }
+}
+
+// Change anyone's personal charges, and each shipmate's slip stays the same. So do the sales, the
+// expenses, both accounts, the carried loss, and every share, bonus and guarantee.
+pub proof fn charges_never_touch_a_shipmate(
+  trip: Trip,
+  other_crew: List<Member>,
+  agreement: Agreement,
+  brought: Loss,
+) {
+  require differ_only_in_charges(trip.crew, other_crew)
+
+  claim if settle(trip, agreement, brought) returns one {
+    if settle(Trip { ..trip, crew: other_crew }, agreement, brought) returns other {
+      every i, member in trip.crew {
+        if member.personal_charges == other_crew[i].personal_charges {
+          one.crew[i] == other.crew[i]
+        }
+      }
+    }
+  }
+
+  claim if settle(trip, agreement, brought) returns one {
+    if settle(Trip { ..trip, crew: other_crew }, agreement, brought) returns other {
+      one.sales == other.sales
+        and one.expenses == other.expenses
+        and one.split == other.split
+        and one.carried == other.carried
+        and every i, slip in one.crew {
+          slip.share == other.crew[i].share
+            and slip.bonus == other.crew[i].bonus
+            and slip.guarantee == other.crew[i].guarantee
+        }
+    }
+  }
+
+  earnings_ignore_charges(trip, other_crew, agreement, brought)
 }
 
 proof fn leaving_out_the_owners(expenses: [Expense], agreement: Agreement, side: Side) {

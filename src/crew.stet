@@ -164,6 +164,12 @@ pub spec fn are_charges_valid(crew: [Member]) -> Bool {
     and crew.sum(member => member.personal_charges) <= max_amount
 }
 
+pub spec fn differ_only_in_charges(crew: [Member], other: [Member]) -> Bool {
+  crew.size == other.size and every i, member in crew {
+    other[i] == Member { ..member, personal_charges: other[i].personal_charges }
+  }
+}
+
 // Fails if anyone's personal charges are negative, or if they come to more than can be counted.
 pub fn check_charges(crew: [Member]) {
   claim succeeds == are_charges_valid(crew)

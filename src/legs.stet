@@ -6,7 +6,7 @@
 part proofs/legs
 
 import ./auction { Day }
-import ./crew { Member }
+import ./crew { Member, differ_only_in_charges }
 import ./days { CatchDay }
 import ./money { Amount, Money, is_fair_split, max_amount, part_down, part_up, split }
 

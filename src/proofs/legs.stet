@@ -1,4 +1,4 @@
-// Lemmas about rounding, for the claims on `share_out`.
+// Lemmas about rounding, for the claims on `share_out`, and about what the legs depend on.
 
 part of legs
 
@@ -56,6 +56,30 @@ proof fn ratios_add_up(
     prove (cuts[j].units - 1) * weights[i] <= (cuts[i].units + 1) * weights[j] by {
       cases legs[at].aboard.get(j) == true
     }
+  }
+}
+
+// The legs go by who was aboard, and not by what they owe.
+pub proof fn legs_ignore_charges(days: List<CatchDay>, crew: List<Member>, other: List<Member>) {
+  require days.sum(caught => caught.value) <= max_amount
+  require differ_only_in_charges(crew, other)
+  claim legs_of(days, crew) == legs_of(days, other)
+
+  runs_ignore_charges(days, crew, other)
+  spec one = legs_of(days, crew)
+  spec two = legs_of(days, other)
+  prove as_runs(one) == as_runs(two)
+  prove every i, leg in one { leg == two[i] } by { prove as_runs(one)[i] == as_runs(two)[i] }
+}
+
+proof fn runs_ignore_charges(days: [CatchDay], crew: [Member], other: [Member]) {
+  require differ_only_in_charges(crew, other)
+  claim runs_of(days, crew) == runs_of(days, other)
+
+  if days.last() is some(caught) {
+    runs_ignore_charges(days[..days.size - 1], crew, other)
+    prove crew.map(member => member.was_aboard(caught.day))
+      == other.map(member => member.was_aboard(caught.day))
   }
 }
 
