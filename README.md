@@ -46,7 +46,7 @@ Money is in cents, weights are in grams, and percentages are in hundredths, so 4
 
 Start each record from an initializer or from zeros, so that the fields you don't use are 0. But always set a cost rule's `side`. **A side that's left unset is common,** so the crew would pay part of an expense that you meant for the owner.
 
-For a fuller caller, build hosts/c/office.c in the same way. It settles a poor trip, a good one and one from its logbook, and prints [these slips](hosts/c/office.expected).
+For a fuller caller, build hosts/c/office.c in the same way. It settles a poor trip, a good one with a personal charge, and one from its logbook, and prints [these slips](hosts/c/office.expected).
 
 ## Lots that mix several days
 Give such a lot its species and the span of days in which it could have been caught, in place of `caught_on`, and give the trip its logbook. One trip may have both kinds of lot.
@@ -62,6 +62,17 @@ crewshare_Trip trip = {.lots = {&lot, 1, 0}, .crew = {&hand, 1, 0}, .logbook = {
 
 The settlement's `days` then has 1,500.00 for day 1 and 500.00 for day 3. Without `is_some`, a lot is dated. A mixed lot is refused if nothing of its species was logged in its span, so give unlogged bycatch the main species' number.
 
+## Personal charges
+Give a member what they owe for goods from the boat's stores, as one amount. Left unset, it's 0.
+
+```c
+crewshare_Member hand = {.id = 7, .shares = 100, .stints = {&days, 1, 0}, .personal_charges = 12050};
+```
+
+Their slip's `charges_taken` is what came off their `payout`, and the owner's `charges_taken` is the total, which the owner's `payout` or `top_up` already counts.
+
+**Mark the slip's `charges_taken` as paid, and not the amount that you passed in.** Charges never take anyone below their guaranteed minimum, or below 0.00, so it may be less. The rest stays owing in their account, and you can pass it in again with a later trip.
+
 ## How a trip is settled
 1. **Sales.** Each lot is worth its corrected weight times its price. Mixed lots with the same species and span are added together, and divided among the span's days by that species' logged weights. The settlement lists each day's value.
 2. **The common account** pays the common expenses out of the sales, and then any common loss from earlier trips. The agreement can limit how much of what's left goes to a loss.
@@ -69,7 +80,8 @@ The settlement's `days` then has 1,500.00 for day 1 and 500.00 for day 3. Withou
 4. **The crew's account** gets the remainder, and pays the crew's expenses and any crew loss in the same way.
 5. **Crew shares.** What's left is spread over the catch by its value, and each day's part is divided by shares among those who were aboard that day.
 6. **The owner's share** pays the owner's expenses, the skipper's bonus, whatever brings each crew member up to their minimum, and any expenses that the two accounts couldn't cover. If it isn't enough, the owner tops it up.
-7. **The carried loss** grows only by what the two accounts couldn't cover.
+7. **Personal charges** come off whatever each member has above their minimum, and go to the owner. They lower any top-up first.
+8. **The carried loss** grows only by what the two accounts couldn't cover.
 
 NOTES.md has the smaller rules, such as rounding.
 
@@ -80,13 +92,14 @@ For every trip that the library settles, with a crew of any size:
 - Each day is worth its dated lots, plus its part by logged weight of each species and span's mixed lots. That's no less than if each part were rounded down to a cent, and no more than if each were rounded up. So a day gets nothing of a mixed lot unless it's in the span and has that species logged.
 - If two such trips differ only in the logbook, they have the same sales, owner's share, total of crew shares and carried loss.
 - Each expense comes off the side that the agreement names, the owner's share is the agreed percentage, and the crew's shares add up to all that their account left.
-- The bonuses and guarantees on the owner's slip are the totals of those on the crew's slips. The owner's share, less each charge that the slip shows, is exactly the payout or the top-up.
+- The bonuses, guarantees and charges taken on the owner's slip are the totals of those on the crew's slips. The owner's share, less each cost that the slip shows and plus the charges taken, is exactly the payout or the top-up.
 - If two such trips differ only in the owner's expenses, they have the same crew slips and carry the same loss.
+- If two such trips differ only in personal charges, everyone whose own charges are the same has the same slip. The sales, the expenses, both accounts, the carried loss, and every share, bonus and guarantee are the same too.
 - The crew's money is divided by value among the *runs* of catch days with the same people aboard, and each run's part among those people in the ratio of their shares. Nobody gets less than if each of those divisions were rounded down to a cent, or more than if each were rounded up.
 - Someone who was aboard for all of a shipmate's catch gets at least as much for each share as the shipmate does, give or take a cent on each slip for each run.
 - The bonus is the agreed percentage of what the common account has left above the threshold. It's divided in the same way, evenly among the skippers aboard, and all of it is paid if there was a skipper aboard on every day of catch.
 - Nobody's share or bonus is more than the value of the days of catch on which they were aboard. Someone who was aboard for a tenth of the catch gets at most a tenth of the crew's shares, plus rounding of at most a cent for each day of catch.
-- Each crew member is paid their share and bonus, or their minimum if that's more, and never a negative amount. Only a skipper gets a bonus.
+- Each crew member is paid their share and bonus less their personal charges, or their minimum if that's more, and never a negative amount. Their slip shows exactly what came off, which is never more than their charges. Only a skipper gets a bonus.
 - Each account repays all of the loss that was brought in, or the agreed percentage of what it has left after its expenses if that's less. What's carried is exactly what's still owed, and is never too large to bring to the next trip.
 
 For any figures at all:
