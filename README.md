@@ -86,37 +86,48 @@ Their slip's `charges_taken` is what came off their `payout`, and the owner's `c
 NOTES.md has the smaller rules, such as rounding.
 
 ## What's proved
-For every trip that the library settles, with a crew of any size:
-- Sales plus the owner's top-up equal expenses, recovered losses and payouts, to the cent. The sales are the corrected lots' values, and the expenses are all those that were passed in.
-- The days of catch are listed in order, each once. They're exactly the days on which a lot is dated, or on which a mixed lot's species has some weight logged within its span, and their values add up to the sales.
-- Each day is worth its dated lots, plus its part by logged weight of each species and span's mixed lots. That's no less than if each part were rounded down to a cent, and no more than if each were rounded up. So a day gets nothing of a mixed lot unless it's in the span and has that species logged.
-- If two such trips differ only in the logbook, they have the same sales, owner's share, total of crew shares and carried loss.
-- Each expense comes off the side that the agreement names, the owner's share is the agreed percentage, and the crew's shares add up to all that their account left.
-- The bonuses, guarantees and charges taken on the owner's slip are the totals of those on the crew's slips. The owner's share, less each cost that the slip shows and plus the charges taken, is exactly the payout or the top-up.
-- If two such trips differ only in the owner's expenses, they have the same crew slips and carry the same loss.
-- If two such trips differ only in personal charges, everyone whose own charges are the same has the same slip. The sales, the expenses, both accounts, the carried loss, and every share, bonus and guarantee are the same too.
-- The crew's money is divided by value among the *runs* of catch days with the same people aboard, and each run's part among those people in the ratio of their shares. Nobody gets less than if each of those divisions were rounded down to a cent, or more than if each were rounded up.
-- Someone who was aboard for all of a shipmate's catch gets at least as much for each share as the shipmate does, give or take a cent on each slip for each run.
-- The bonus is the agreed percentage of what the common account has left above the threshold. It's divided in the same way, evenly among the skippers aboard, and all of it is paid if there was a skipper aboard on every day of catch.
-- Nobody's share or bonus is more than the value of the days of catch on which they were aboard. Someone who was aboard for a tenth of the catch gets at most a tenth of the crew's shares, plus rounding of at most a cent for each day of catch.
-- Each crew member is paid their share and bonus less their personal charges, or their minimum if that's more, and never a negative amount. Their slip shows exactly what came off, which is never more than their charges. Only a skipper gets a bonus.
-- Each account repays all of the loss that was brought in, or the agreed percentage of what it has left after its expenses if that's less. What's carried is exactly what's still owed, and is never too large to bring to the next trip.
+These rules hold for every trip that the library settles, with a crew of any size. A rule that compares two trips is about two that are both settled.
 
-For any figures at all:
-- A trip that has any of the mistakes in NOTES.md is never settled. A trip that has none is never refused, so long as the crew's minimums add up to at most 10^18 cents.
-- Unless it says that something is too large, a refusal describes a mistake that the figures really have, and any lot, crew member, category or species that it names is at fault.
+**The money adds up**
+- Sales plus the owner's top-up equal expenses, recovered losses and payouts, to the cent. The sales are the corrected lots' values, and the expenses are all those that were passed in.
+- Each expense comes off the side that the agreement names, and the owner's share is the agreed percentage. The crew's shares add up to all that their account left.
+- The owner's slip adds up to its payout or top-up. Its bonuses, guarantees and charges taken are the totals of those on the crew's slips.
+- Each account repays its loss in full, or as far as the agreed percentage allows. What's carried is exactly what's still owed, and is never too large to bring to the next trip.
+
+**The days of catch**
+- A day is listed just when a lot is dated on it, or a mixed lot has its species logged on that day of its span. The days are in order, each once, and their values add up to the sales.
+- Each day is worth its dated lots, plus its part of the mixed lots by logged weight. It gets nothing of a mixed lot unless it's in the span and has that species logged.
+
+**The crew's pay**
+- The crew's money is spread over the catch by its value, and divided by shares among those who were aboard.
+- Nobody's share or bonus is more than the value of the catch on their days aboard. Someone who was aboard for a tenth of the catch gets at most a tenth of the crew's money.
+- Someone who was aboard for all of a shipmate's catch gets at least as much for each share as the shipmate does.
+- The bonus is the agreed percentage of what the common account has left above the threshold. It's spread over the catch too, and divided evenly among the skippers aboard. Nobody else gets any, and all of it is paid if every day of catch had a skipper.
+- Each crew member is paid their share and bonus less their personal charges, or their minimum if that's more. It's never negative. Their slip shows exactly what came off, which is never more than their charges.
+
+**What can't change someone else's pay**
+- Adding, removing or changing the owner's expenses changes no crew slip, and doesn't change the carried loss.
+- Changing one member's personal charges changes no shipmate's slip. Nor does it change the sales, the expenses, either account, the carried loss, or any share, bonus or guarantee.
+- Changing the logbook doesn't change the sales, the owner's share, the total of the crew's shares or the carried loss.
+
+**Refusals,** for any figures at all
+- A trip is never settled if NOTES.md says that it's refused. Any other trip is settled, so long as the crew's minimums add up to at most 10^18 cents.
+- Unless it says that something is too large, a refusal describes a mistake that the figures really have. Any lot, crew member, category or species that it names is at fault.
 - Changing the owner's expenses can't get a trip refused, unless one of them is negative or they add up to more than 10^18 cents.
 - The library's own code can't overflow or read out of range.
 
-The proofs are about one call that returns, or compare two. They rely on what the standard library claims of its routines, and stop at the C interface. Passing each settlement's `carried` to the next trip, once, is up to the office.
+**Where the proofs stop**
+- The rules on dividing money hold up to rounding, and the totals are exact. Each part is proved to be its exact amount, rounded up or down to a cent. Mixed lots are divided once for each species and span. Shares and bonuses are divided among the *runs* of catch days with the same people aboard, and then among those people. So a slip can be off by up to two cents for each run.
+- The proofs don't follow a boat from trip to trip. It's up to the office to pass each `carried` to the next trip once, and to keep each member's account of charges. If you settle a trip again after a correction, its `charges_taken` may change, so put that account right too.
+- They're about calls that return, and stop at the C interface. They rely on what the standard library claims of its routines.
 
 ## What's only tested
 - Which day and which person gets each odd cent. Every day and slip is compared to the cent with a plain model, on generated seasons with up to 40 crew.
-- That a refusal names the first lot at fault, where there are several.
+- That a refusal names the first lot with nobody aboard, a backward span or nothing logged, where several have the same mistake. If their mistakes differ, it may name a later lot.
 - That "too large" is given only when something is, and the words in which `crewshare_explain` puts each reason.
 - That the routines it takes from the standard library never abort a call.
 - The C interface, including that each `side` that isn't one of the header's constants is refused.
-- Speed. A year's trip with a million lots and a crew of 365 takes under a second, even with a stint for each day aboard. A million mixed lots, from 52 weekly landings of 50 species, take about as long as a million dated ones. Time grows with the lots and the logbook, with the logged days in each different species and span, and with the days of catch times the crew's stints.
+- Speed. A year's trip with a million dated lots and a crew of 365 takes under a second, even with a stint for each day aboard. A million mixed lots, from 52 weekly landings of 50 species, take about as long as a million dated ones. Time grows with the lots and the logbook, with the logged days in each different species and span, and with the days of catch times the crew's stints.
 
 ## What's checked at run time, or not at all
 Running out of memory aborts the process. So does passing `crewshare_explain` a problem that you made yourself, if its `kind` isn't one of the header's constants. To survive either, make the call inside `crewshare_TRY`, as `test_stopped_calls` does in hosts/c/tests.c.
