@@ -32,3 +32,40 @@ The owner has already accepted the following, in the ticket on mixed lots. They 
 - A hand who joins for the last day of ten, on which everything is caught, pays half of the whole trip's crew expenses.
 - A loss of 600.00 is cleared even when the owner's own guarantee pays all of it.
 - Odd cents add up. Over 365 runs, two equal hands ended 3.65 apart. Moving a cent of expenses to the owner can cost a hand a cent.
+
+## 2027-01-07, at 88ea645
+**One bug was found, in README.md's instructions. No settlement was wrong.** This review looked where the one at 0c625f8 didn't, and that one's questions are all still open.
+
+### The bug
+**Following README.md's advice on surviving a lack of memory aborts the office on a good trip.** It says to "make the call inside `crewshare_TRY`, as `test_stopped_calls` does", and that test gives `crewshare_settle` a static heap.
+
+Input: README.md's first.c, built as it says, with the call to `crewshare_settle` replaced by this.
+
+```c
+static crewshare_Heap heap = {.limit = 100000000};
+crewshare_SettlementOrProblem result;
+if (crewshare_TRY(&heap, result = crewshare_settle(&trip, &agreement, &loss)) != crewshare_RETURNED) return 2;
+```
+
+- **The right answer** is to print `owner 60000, crew 90000` and exit with 0. Memory is plentiful, and the advice is there to prevent an abort.
+- **What it did:** it aborted in `crewshare_drop_Settlement`, with `double free or corruption (!prev)` and status 134. Through a pipe, its line was never printed. A heap with no limit aborts too, and so does `crewshare_drop_Text` after `crewshare_explain` is given a heap.
+- **The same advice doesn't let the office carry on.** With one static heap limited to 1 MB, a small trip was settled, and then a million lots ran out of memory. After that, the small trip gave `crewshare_HEAP_LOST` each time.
+
+The library does just what `stet doc C-API.Panics` says, but README.md, NOTES.md and crewshare.h give none of those rules. first.c ran well with `NULL` for the heap, or with the drop inside `crewshare_TRY(&heap, …)` too.
+
+### What else was tried
+All of it went through C, and found nothing.
+- **Older offices.** The sample offices from before mixed lots (dcf1a0b) and before charges (789c18f) print the same slips when recompiled. Each of those libraries agreed with today's on 50,000 random trips.
+- **Changes that mustn't matter,** on about 48,000 settled trips. These were shuffling every list but the crew, scaling the shares or the logbook to near their limits, splitting logbook entries, moving the days across 0 and to each end of their range, and feeding the listed days back as dated lots.
+- **Memory.** The same trips had junk in their padding and unused fields, null pointers for empty lists, read-only lists at a page's edge, and a result assigned over the loss that was passed in. Valgrind was clean on 800 of them, and the sanitizers on 3,000. Failing each allocation in turn, for 600 trips, always gave `crewshare_OUT_OF_MEMORY`, and left nothing in the heap.
+- **Builds.** The released, plain and shared libraries agreed on 50,000 trips. The sample office works as C99, C11 and C2x, with LTO and statically linked. The header compiles as C++.
+- **Time, where two sizes multiply.** A changing crew of 100,000 over a year took 1.8 s, and a daily muster of 365 over ten years took 1.1 s. A million shares, days or logbook entries in six patterns, and a million lots with regularly spaced ids, each took under 0.3 s.
+
+### For the owner to decide
+Each of these was seen, and follows the written rules. Unless it says otherwise, the trip sells 5,000.00, the owner takes 40%, and two hands with one share each are aboard on days 1 to 4.
+
+1. **A wide span draws on an earlier trip's logbook, with no warning.** A span may be far wider than the trip, and unused entries are ignored, so an office may well pass the season's logbook. Say it has 1,000 kg on day 1, from the last trip, and 1,000 kg on day 12, from this one. One hand is listed for days 1 to 14, and the other for days 11 to 14. They get 2,250.00 and 750.00, but 1,500.00 each with only this trip's logbook. It's refused only if nobody with a share is listed for day 1. Should README.md warn of it?
+2. **A mixed lot whose `is_some` was forgotten is dated on day 0.** If the office counts from 0, that's settled with no warning. A hand who was aboard on days 0 to 2 got 1,500.00 of a lot that was all logged on day 4.
+3. **A crew on day wages alone is refused,** even if the owner takes 100% and there's nothing to share. With minimums of 100.00 a day and no shares, the reason is that nobody with a share was aboard. Giving one hand a share gets each their 400.00.
+4. **Repaying a common loss can leave the crew with a new one.** A loss of 5,000.00 is brought in at full recovery, and the crew's expenses are 400.00. The owner recovers all of the sales, the hands get 0.00, and 400.00 is carried as the crew's loss. Should this trip's crew expenses come before an old loss?
+5. **An old loss can cancel the skipper's bonus,** even for a skipper who wasn't on that trip. A bonus of 10% above 3,000.00 is 200.00, but 0.00 if a loss of 2,000.00 is recovered first.
