@@ -39,7 +39,10 @@ int main(void) {
 ```sh
 stet release crewshare.stet --lib c -o out
 cc -O2 -iquote out first.c out/libcrewshare.a -pthread -o out/first
-out/first   # owner 60000, crew 90000
+out/first
+```
+```text
+owner 60000, crew 90000
 ```
 
 Money is in cents, weights are in grams, and percentages are in hundredths, so 4000 is 40%. Days are counted in any numbering that goes up by one each day, which rules out numbers like 20270131. Lots, people, species and expense categories go by your own numbers. out/crewshare.h describes the fields.

@@ -1,0 +1,16 @@
+#!/bin/sh
+# Runs README.md's programs by its own commands, and compares what they print with what it shows.
+set -eu
+
+rm -rf dist/readme
+stet build --lib c crewshare.stet -o dist/readme/out
+awk -v to=dist/readme -f test/readme.awk README.md
+cd dist/readme
+
+run_as_shown() {
+  # The build above stands in for the release, which would repeat all the proofs and tests.
+  grep -v '^stet release ' "$1.sh" | sh -e > "$1.printed"
+  diff -u "$1.text" "$1.printed"
+}
+
+run_as_shown first
