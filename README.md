@@ -51,6 +51,80 @@ Start each record from an initializer or from zeros, so that the fields you don'
 
 For a fuller caller, build hosts/c/office.c in the same way. It settles a poor trip, a good one with a personal charge, and one from its logbook, and prints [these slips](hosts/c/office.expected).
 
+## Surviving a lack of memory
+Save this as guarded.c.
+
+```c
+#include "crewshare.h"
+#include <stdio.h>
+
+// The library may use up to `limit` bytes, or any number if that's 0. The loss changes only if the
+// trip is settled.
+static void settle_and_print(const crewshare_Trip *trip, const crewshare_Agreement *agreement,
+                             crewshare_Loss *loss, size_t limit) {
+  static crewshare_Heap heap;
+  heap.limit = limit;
+  crewshare_SettlementOrProblem result;
+  crewshare_TryStatus status =
+      crewshare_TRY(&heap, result = crewshare_settle(trip, agreement, loss));
+
+  if (status == crewshare_RETURNED && result.kind == crewshare_SettlementOrProblem_ok) {
+    printf("owner %lld, crew", (long long)result.ok.owner.payout);
+    for (size_t i = 0; i < result.ok.crew.size; i++) {
+      printf(" %lld", (long long)result.ok.crew.data[i].payout);
+    }
+    printf("\n");
+    *loss = result.ok.carried;
+    crewshare_drop_Settlement(&result.ok);
+  } else if (status == crewshare_RETURNED) {
+    crewshare_Text why;
+    status = crewshare_TRY(&heap, why = crewshare_explain(&result.failed));
+    if (status == crewshare_RETURNED) {
+      printf("refused: %.*s\n", (int)why.size, why.data);
+      crewshare_drop_Text(&why);
+    }
+  }
+
+  if (status == crewshare_OUT_OF_MEMORY) printf("out of memory\n");
+  else if (status != crewshare_RETURNED) printf("stopped: %s\n", crewshare_stopped());
+}
+
+int main(void) {
+  enum { LIMIT = 1000000, MANY = 1000000 };
+  crewshare_Lot lot = {.id = 1, .caught_on = 1, .weight = 1000000, .price_per_kg = 500};
+  crewshare_Stint days = {.first = 1, .last = 4};
+  crewshare_Member crew[] = {{.id = 1, .shares = 1, .stints = {&days, 1, 0}},
+                             {.id = 2, .shares = 1, .stints = {&days, 1, 0}}};
+  crewshare_Trip trip = {.lots = {&lot, 1, 0}, .crew = {crew, 2, 0}};
+  crewshare_Agreement agreement = {.owner_percent = 4000, .recovery_percent = 10000};
+  crewshare_Loss loss = {0};
+  settle_and_print(&trip, &agreement, &loss, LIMIT);
+
+  // A million lots don't fit in the limit, but the next trip is settled as usual.
+  static crewshare_Lot lots[MANY];
+  for (int i = 0; i < MANY; i++) {
+    lots[i] = (crewshare_Lot){.id = i, .caught_on = 1, .weight = 1000, .price_per_kg = 500};
+  }
+  crewshare_Trip huge = {.lots = {lots, MANY, 0}, .crew = {crew, 2, 0}};
+  settle_and_print(&huge, &agreement, &loss, LIMIT);
+  settle_and_print(&trip, &agreement, &loss, LIMIT);
+
+  crew[1].personal_charges = -1;
+  settle_and_print(&trip, &agreement, &loss, LIMIT);
+  return 0;
+}
+```
+```sh
+cc -O2 -iquote out guarded.c out/libcrewshare.a -pthread -o out/guarded
+out/guarded
+```
+```text
+owner 200000, crew 150000 150000
+out of memory
+owner 200000, crew 150000 150000
+refused: crew member 2 has negative personal charges
+```
+
 ## Lots that mix several days
 Give such a lot its species and the span of days in which it could have been caught, in place of `caught_on`, and give the trip its logbook. One trip may have both kinds of lot.
 

@@ -14,3 +14,8 @@ run_as_shown() {
 }
 
 run_as_shown first
+run_as_shown guarded
+
+cc -O2 -Wall -Wextra -Werror -iquote out -iquote . ../../hosts/c/guarded_tests.c \
+  out/libcrewshare.a -pthread -o out/guarded_tests
+out/guarded_tests

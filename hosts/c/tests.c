@@ -1,18 +1,10 @@
 // Tests the library as C sees it: its units, its refusals, and a very large trip.
+#include "check.h"
 #include "crewshare.h"
 
 #include <stdio.h>
-#include <stdlib.h>
 #include <string.h>
 #include <time.h>
-
-#define CHECK(condition) \
-  do { \
-    if (!(condition)) { \
-      fprintf(stderr, "%s:%d: failed: %s\n", __FILE__, __LINE__, #condition); \
-      exit(1); \
-    } \
-  } while (0)
 
 // Everything that one call needs.
 typedef struct {
