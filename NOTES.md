@@ -15,6 +15,7 @@
 8. Changing only the logbook never changes a settled trip's sales, owner's share, total of crew shares or carried loss.
 9. The owner gets exactly what's taken off the crew's slips.
 10. One member's charges never change a shipmate's slip.
+11. An office that follows README.md's examples isn't aborted, and can settle its next trip after running out of memory.
 
 ## Other rules
 - A lot is dated or mixed. A mixed lot gives a species and a span of days, which includes both ends and may be far wider than the trip. Its `caught_on` is ignored.

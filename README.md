@@ -23,17 +23,23 @@ int main(void) {
       .owner_percent = 4000, .recovery_percent = 10000, .cost_rules = {&rule, 1, 0}};
   crewshare_Loss loss = {0};  // On the next trip, pass this settlement's `carried`.
 
-  crewshare_SettlementOrProblem result = crewshare_settle(&trip, &agreement, &loss);
-  if (result.kind == crewshare_SettlementOrProblem_failed) {
-    crewshare_Text why = crewshare_explain(&result.failed);
+  crewshare_Heap heap = {0};  // This holds the answers. See "Surviving a lack of memory".
+  crewshare_SettlementOrProblem result;
+  crewshare_TryStatus status =
+      crewshare_TRY(&heap, result = crewshare_settle(&trip, &agreement, &loss));
+  if (status != crewshare_RETURNED) return 2;
+
+  bool is_settled = result.kind == crewshare_SettlementOrProblem_ok;
+  crewshare_Text why;
+  if (is_settled) {
+    printf("owner %lld, crew %lld\n", (long long)result.ok.owner.payout,
+           (long long)result.ok.crew.data[0].payout);
+  } else if (crewshare_TRY(&heap, why = crewshare_explain(&result.failed)) == crewshare_RETURNED) {
     fprintf(stderr, "%.*s\n", (int)why.size, why.data);
-    crewshare_drop_Text(&why);
-    return 1;
   }
 
-  printf("owner %lld, crew %lld\n", (long long)result.ok.owner.payout,
-         (long long)result.ok.crew.data[0].payout);
-  crewshare_drop_Settlement(&result.ok);
+  crewshare_free_heap(&heap);
+  return is_settled ? 0 : 1;
 }
 ```
 ```sh
@@ -52,7 +58,7 @@ Start each record from an initializer or from zeros, so that the fields you don'
 For a fuller caller, build hosts/c/office.c in the same way. It settles a poor trip, a good one with a personal charge, and one from its logbook, and prints [these slips](hosts/c/office.expected).
 
 ## Surviving a lack of memory
-Save this as guarded.c.
+A bare call aborts the process if memory runs out. Inside `crewshare_TRY`, only the call is stopped, and the office can carry on. Save this as guarded.c.
 
 ```c
 #include "crewshare.h"
@@ -62,8 +68,7 @@ Save this as guarded.c.
 // trip is settled.
 static void settle_and_print(const crewshare_Trip *trip, const crewshare_Agreement *agreement,
                              crewshare_Loss *loss, size_t limit) {
-  static crewshare_Heap heap;
-  heap.limit = limit;
+  crewshare_Heap heap = {.limit = limit};  // A new one for each trip.
   crewshare_SettlementOrProblem result;
   crewshare_TryStatus status =
       crewshare_TRY(&heap, result = crewshare_settle(trip, agreement, loss));
@@ -75,18 +80,17 @@ static void settle_and_print(const crewshare_Trip *trip, const crewshare_Agreeme
     }
     printf("\n");
     *loss = result.ok.carried;
-    crewshare_drop_Settlement(&result.ok);
   } else if (status == crewshare_RETURNED) {
     crewshare_Text why;
     status = crewshare_TRY(&heap, why = crewshare_explain(&result.failed));
-    if (status == crewshare_RETURNED) {
-      printf("refused: %.*s\n", (int)why.size, why.data);
-      crewshare_drop_Text(&why);
-    }
+    if (status == crewshare_RETURNED) printf("refused: %.*s\n", (int)why.size, why.data);
   }
 
   if (status == crewshare_OUT_OF_MEMORY) printf("out of memory\n");
   else if (status != crewshare_RETURNED) printf("stopped: %s\n", crewshare_stopped());
+
+  // This releases the settlement or the reason, in place of the crewshare_drop functions.
+  crewshare_free_heap(&heap);
 }
 
 int main(void) {
@@ -124,6 +128,10 @@ out of memory
 owner 200000, crew 150000 150000
 refused: crew member 2 has negative personal charges
 ```
+
+- **Release a heap's answers with `crewshare_free_heap`,** once you've read them. A bare `crewshare_drop_Settlement` or `crewshare_drop_Text` is only for an answer that was made with no heap. On any other it corrupts memory, and may abort the office.
+- **Start a new heap for each trip,** and don't copy or move it. Once a heap has been freed, or a call with it has been stopped, every later call with it gives `crewshare_HEAP_LOST`.
+- **A stopped call has no answer, and frees every earlier answer in its heap.** Don't read or drop those. Answers in other heaps or in none stay good, and so do your own figures and any numbers that you copied out, such as `carried`. So to hold a settlement while you make the next, keep its own heap until you've finished with it.
 
 ## Lots that mix several days
 Give such a lot its species and the span of days in which it could have been caught, in place of `caught_on`, and give the trip its logbook. One trip may have both kinds of lot.
@@ -204,9 +212,10 @@ These rules hold for every trip that the library settles, with a crew of any siz
 - That "too large" is given only when something is, and the words in which `crewshare_explain` puts each reason.
 - That the routines it takes from the standard library never abort a call.
 - The C interface, including that each `side` that isn't one of the header's constants is refused.
+- That first.c and guarded.c run as shown. Memory is also made to run out at each of guarded.c's allocations, on several trips, and it has to release everything and settle the next trip.
 - Speed. A year's trip with a million dated lots and a crew of 365 takes under a second, even with a stint for each day aboard. A million mixed lots, from 52 weekly landings of 50 species, take about as long as a million dated ones. Time grows with the lots and the logbook, with the logged days in each different species and span, and with the days of catch times the crew's stints.
 
 ## What's checked at run time, or not at all
-Running out of memory aborts the process. So does passing `crewshare_explain` a problem that you made yourself, if its `kind` isn't one of the header's constants. To survive either, make the call inside `crewshare_TRY`, as `test_stopped_calls` does in hosts/c/tests.c.
+Running out of memory aborts the process, unless the call is [guarded](#surviving-a-lack-of-memory). So does passing `crewshare_explain` a problem that you made yourself, if its `kind` isn't one of the header's constants.
 
 Nothing checks that a list's pointer and size are true, or that a `bool` holds 0 or 1. If you read records straight from a file, set `is_skipper` yourself, since a byte of 2 there can take twice another skipper's bonus.

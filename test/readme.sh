@@ -16,6 +16,13 @@ run_as_shown() {
 run_as_shown first
 run_as_shown guarded
 
+# Offices copy from several examples at once, so they all have to keep to the same way of calling.
+if grep -E 'crewshare_(settle|explain|drop_[A-Za-z]+)\(' ./*.c ../../hosts/c/office.c |
+  grep -v 'crewshare_TRY(&heap, '; then
+  echo "An example makes a call without its heap, which could abort an office." >&2
+  exit 1
+fi
+
 cc -O2 -Wall -Wextra -Werror -iquote out -iquote . ../../hosts/c/guarded_tests.c \
   out/libcrewshare.a -pthread -o out/guarded_tests
 out/guarded_tests

@@ -9,7 +9,8 @@
 static char printed[200];
 
 #undef printf
-#define printf(...) snprintf(printed + strlen(printed), sizeof printed - strlen(printed), __VA_ARGS__)
+#define printf(...) \
+  snprintf(printed + strlen(printed), sizeof printed - strlen(printed), __VA_ARGS__)
 #define main readme_main
 #include "guarded.c"
 #undef main
@@ -127,6 +128,30 @@ static void test_every_lack_of_memory(void) {
   }
 }
 
+// README.md says what becomes of the answers that the office holds when a call is stopped.
+static void test_held_answers(void) {
+  crewshare_Loss loss = {0};
+  crewshare_Heap own = {0}, shared = {.limit = MB};
+  crewshare_SettlementOrProblem bare = crewshare_settle(&good_trip, &terms, &loss), kept;
+  CHECK(crewshare_TRY(&own, kept = crewshare_settle(&good_trip, &terms, &loss)) ==
+        crewshare_RETURNED);
+  const long blocks_kept = blocks_held;
+
+  CHECK(crewshare_TRY(&shared, crewshare_settle(&good_trip, &terms, &loss)) == crewshare_RETURNED);
+  CHECK(blocks_held > blocks_kept);
+  CHECK(crewshare_TRY(&shared, crewshare_settle(&huge_trip, &terms, &loss)) ==
+        crewshare_OUT_OF_MEMORY);
+  CHECK(blocks_held == blocks_kept);
+  CHECK(crewshare_TRY(&shared, crewshare_settle(&good_trip, &terms, &loss)) == crewshare_HEAP_LOST);
+  crewshare_free_heap(&shared);
+
+  CHECK(bare.ok.crew.data[1].payout == 150000 && kept.ok.crew.data[1].payout == 150000);
+  crewshare_drop_Settlement(&bare.ok);
+  crewshare_free_heap(&own);
+  CHECK(blocks_held == 0);
+  CHECK(crewshare_TRY(&own, crewshare_settle(&good_trip, &terms, &loss)) == crewshare_HEAP_LOST);
+}
+
 int main(void) {
   static const crewshare_Allocator counted = {allocate, allocate_zeros, resize, release};
   crewshare_use_allocator(&counted);
@@ -137,5 +162,6 @@ int main(void) {
   test_plenty_of_memory();
   test_trip_after_lack_of_memory();
   test_every_lack_of_memory();
+  test_held_answers();
   puts("The guarded office's tests passed.");
 }

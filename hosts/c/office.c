@@ -78,17 +78,7 @@ static void print_crew_slip(const crewshare_CrewSlip *slip) {
   line("= payout", slip->payout);
 }
 
-// Updates the boat's loss, or returns false if the trip's figures have a mistake.
-static bool settle_and_print(const char *title, const crewshare_Trip *trip, crewshare_Loss *loss) {
-  crewshare_SettlementOrProblem result = crewshare_settle(trip, &agreement, loss);
-  if (result.kind == crewshare_SettlementOrProblem_failed) {
-    crewshare_Text why = crewshare_explain(&result.failed);
-    fprintf(stderr, "%s: %.*s\n", title, (int)why.size, why.data);
-    crewshare_drop_Text(&why);
-    return false;
-  }
-
-  crewshare_Settlement *settled = &result.ok;
+static void print_settlement(const char *title, const crewshare_Settlement *settled) {
   puts(title);
   print_days(&settled->days);
   print_account("Common account", &settled->split.common);
@@ -98,10 +88,28 @@ static bool settle_and_print(const char *title, const crewshare_Trip *trip, crew
   puts("  Loss carried");
   line("common", settled->carried.common);
   line("crew", settled->carried.crew);
+}
 
-  *loss = settled->carried;
-  crewshare_drop_Settlement(settled);
-  return true;
+// Updates the boat's loss, or returns false if the trip's figures have a mistake or memory ran out.
+static bool settle_and_print(const char *title, const crewshare_Trip *trip, crewshare_Loss *loss) {
+  crewshare_Heap heap = {0};
+  crewshare_SettlementOrProblem result;
+  crewshare_TryStatus status =
+      crewshare_TRY(&heap, result = crewshare_settle(trip, &agreement, loss));
+
+  bool is_settled = status == crewshare_RETURNED && result.kind == crewshare_SettlementOrProblem_ok;
+  if (is_settled) {
+    print_settlement(title, &result.ok);
+    *loss = result.ok.carried;
+  } else if (status == crewshare_RETURNED) {
+    crewshare_Text why;
+    status = crewshare_TRY(&heap, why = crewshare_explain(&result.failed));
+    if (status == crewshare_RETURNED) fprintf(stderr, "%s: %.*s\n", title, (int)why.size, why.data);
+  }
+
+  if (status != crewshare_RETURNED) fprintf(stderr, "%s stopped: %s\n", title, crewshare_stopped());
+  crewshare_free_heap(&heap);
+  return is_settled;
 }
 
 static bool settle_poor_trip(crewshare_Loss *loss) {
