@@ -1,0 +1,112 @@
+// An office that keeps a boat's accounts, and corrects its paid trips just as it's instructed to.
+
+import /crewshare { Agreement, Bonus, Settlement, Trip, settle }
+import /src/auction { Correction, Kilograms, Lot }
+import /src/crew { Member, Stint }
+import /src/money { Money }
+import /src/problem { LotId, MemberId }
+import /src/split { Loss }
+
+const terms = Agreement {
+  owner_percent: 40,
+  recovery_percent: 100,
+  skipper_bonus: Bonus { percent: 0, threshold: 0 },
+  cost_rules: [],
+}
+
+const no_loss = Loss { common: 0, crew: 0 }
+const ann = MemberId(1)
+const bo = MemberId(2)
+
+// A trip as it was first settled, with the settlement that now stands.
+data Paid { trip: Trip, brought: Loss, settled: Settlement }
+
+type Office { paid: List<Paid> = [], loss: Loss = no_loss, owing: Map<MemberId, Money> = Map() }
+
+fn Office.owed_by(self, member: MemberId) -> Money { @owing.get(member) else 0 }
+
+fn Office.charge(edit self, member: MemberId, amount: Money) {
+  @owing[member] = @owed_by(member) + amount
+}
+
+fn Office.pay(edit self, figures: Trip) {
+  var trip = copy figures
+  for edit member in trip.crew { member.personal_charges = @owed_by(member.id) }
+  settled = settle(trip, terms, @loss)
+  for slip in settled.crew { @charge(slip.member, -slip.charges_taken) }
+  @paid.push(Paid { trip, brought: @loss, settled })
+  @loss = settled.carried
+}
+
+// These are the steps that NOTES.md and README.md give, so keep them the same.
+fn Office.correct(edit self, corrected: Int, figures: Trip) {
+  var loss = @paid[corrected].brought
+  for at in corrected..@paid.size {
+    last = copy @paid[at]
+    var trip = if at == corrected { copy figures } else { copy last.trip }
+    for edit member in trip.crew {
+      member.personal_charges =
+        last.trip.crew.filter(was => was.id == member.id).sum(was => was.personal_charges)
+    }
+
+    settled = settle(trip, terms, loss)
+    for slip in last.settled.crew { @charge(slip.member, slip.charges_taken) }
+    for slip in settled.crew { @charge(slip.member, -slip.charges_taken) }
+    @paid[at] = Paid { ..last, trip, settled }
+    loss = settled.carried
+    if loss == last.settled.carried { return }
+  }
+
+  @loss = loss
+}
+
+fn Settlement.taken_off(self, member: MemberId) -> Money {
+  @crew.filter(slip => slip.member == member).sum(slip => slip.charges_taken)
+}
+
+// What each trip now takes off a member.
+fn Office.taken_off(self, member: MemberId) -> List<Money> {
+  @paid.map(paid => paid.settled.taken_off(member))
+}
+
+fn hand(id: MemberId) -> Member {
+  stints: List<Stint> = [Stint { first: 1, last: 4 }]
+  Member { id, is_skipper: false, shares: 1, daily_minimum: 0, stints }
+}
+
+// Before its correction, this trip's shares are 2,000.00 for the owner and 1,500.00 for each hand.
+fn trip_corrected_by(change: Kilograms) -> Trip {
+  Trip {
+    lots: [Lot { id: LotId(1), caught_on: 1, weight: 1000, price_per_kg: 5 }],
+    corrections: [Correction { lot: LotId(1), change }],
+    expenses: [],
+    crew: [hand(ann), hand(bo)],
+  }
+}
+
+test "correcting an earlier trip doesn't take what a later one already took" {
+  var office = Office {}
+  office.charge(ann, 2000)
+  office.pay(trip_corrected_by(0))
+  office.pay(trip_corrected_by(0))
+  expect office.taken_off(ann) == [1500, 500]
+
+  office.correct(0, trip_corrected_by(200))
+  expect office.taken_off(ann) == [1500, 500] and office.owed_by(ann) == 0
+  settled = office.paid[0].settled
+  expect settled.crew.map(slip => (slip.share, slip.payout)) == [(1800, 300), (1800, 1800)]
+  expect settled.owner.payout == 3900
+}
+
+test "what a corrected trip no longer takes is owing again" {
+  var office = Office {}
+  office.charge(ann, 2000)
+  office.pay(trip_corrected_by(0))
+  expect office.taken_off(ann) == [1500] and office.owed_by(ann) == 500
+
+  office.correct(0, trip_corrected_by(-200))
+  expect office.taken_off(ann) == [1200] and office.owed_by(ann) == 500 + 300
+  settled = office.paid[0].settled
+  expect settled.crew.map(slip => (slip.share, slip.payout)) == [(1200, 0), (1200, 1200)]
+  expect settled.owner.payout == 2800
+}
