@@ -3,15 +3,19 @@
 import /crewshare { Agreement, Bonus, Settlement, Trip, settle }
 import /src/auction { Correction, Kilograms, Lot }
 import /src/crew { Member, Stint }
+import /src/expenses { CostRule, Expense }
 import /src/money { Money }
-import /src/problem { LotId, MemberId }
+import /src/problem { Category, LotId, MemberId }
 import /src/split { Loss }
+
+const fuel = Category(1)
+const food = Category(2)
 
 const terms = Agreement {
   owner_percent: 40,
   recovery_percent: 100,
   skipper_bonus: Bonus { percent: 0, threshold: 0 },
-  cost_rules: [],
+  cost_rules: [CostRule(fuel, :common), CostRule(food, :crew)],
 }
 
 const no_loss = Loss { common: 0, crew: 0 }
@@ -109,4 +113,66 @@ test "what a corrected trip no longer takes is owing again" {
   settled = office.paid[0].settled
   expect settled.crew.map(slip => (slip.share, slip.payout)) == [(1200, 0), (1200, 1200)]
   expect settled.owner.payout == 2800
+}
+
+// Figures come in a few large steps, so that pay, debts and losses are often of the same size.
+type Few = Int where 0 <= it <= 7
+
+data Draft { catch_size: Few, fuel: Few, food: Few, minimum: Few, has_bo: Bool }
+type Event = buy(Bool, Few) | sail(Draft) | correct(Few, Draft) | repeat(Few)
+
+fn Draft.trip(self) -> Trip {
+  var trip = trip_corrected_by(Kilograms.units(@catch_size * 200_001 - 1_000_000))
+  trip.expenses.push(Expense { category: fuel, amount: Money.units(@fuel * 50_000) })
+  trip.expenses.push(Expense { category: food, amount: Money.units(@food * 10_000) })
+  trip.crew[0].daily_minimum = Money.units(@minimum * 2500)
+  if not @has_bo { trip.crew.truncate(1) }
+  trip
+}
+
+// Nobody has more taken off than they bought, and the rest is still in their account.
+fn check_charges(office: Office, bought: [(MemberId, Money)]) {
+  for member in [ann, bo] {
+    debt = bought.filter(item => item.0 == member).sum(item => item.1)
+    expect office.taken_off(member).sum() <= debt
+    expect office.taken_off(member).sum() + office.owed_by(member) == debt
+  }
+}
+
+// The owner gets back, or is still owed, just what they advanced.
+fn check_losses(office: Office) {
+  owners = office.paid.map(paid => paid.settled.owner)
+  expect owners.sum(owner => owner.recovered) + office.loss.common + office.loss.crew
+    == owners.sum(owner => owner.advanced)
+}
+
+test "however trips are corrected, no charge or loss is taken twice or forgotten" (
+  first_trips: [Draft; 2],
+  events: List<Event>,
+) {
+  var office = Office {}, bought: List<(MemberId, Money)> = [(ann, 2000)]
+  office.charge(ann, 2000)
+  for draft in first_trips { office.pay(draft.trip()) }
+
+  for event in events {
+    match event {
+      :buy(is_ann, size) => {
+        (member, amount) = (if is_ann { ann } else { bo }, Money.units(size * 40_000))
+        office.charge(member, amount)
+        bought.push((member, amount))
+      }
+      :sail(draft) => office.pay(draft.trip())
+      :correct(which, draft) => office.correct(which % office.paid.size, draft.trip())
+
+      // A correction that changes no figure mustn't change any settlement.
+      :repeat(which) => {
+        (at, before) = (which % office.paid.size, office.paid.map(paid => paid.settled))
+        office.correct(at, office.paid[at].trip)
+        expect office.paid.map(paid => paid.settled) == before
+      }
+    }
+
+    check_charges(office, bought)
+    check_losses(office)
+  }
 }
