@@ -115,6 +115,20 @@ test "what a corrected trip no longer takes is owing again" {
   expect settled.owner.payout == 2800
 }
 
+test "correcting a trip doesn't bring back a loss that an earlier correction cleared" {
+  var office = Office {}, poor = trip_corrected_by(0)
+  poor.expenses.push(Expense { category: fuel, amount: 6000 })
+  office.pay(poor)
+  office.pay(trip_corrected_by(0))
+  expect office.paid[1].settled.owner.recovered == 1000
+
+  poor.corrections.push(Correction { lot: LotId(1), change: 200 })
+  office.correct(0, poor)
+  office.correct(1, trip_corrected_by(200))
+  expect office.paid[1].settled.owner.recovered == 0
+  expect office.paid[1].settled.crew.map(slip => slip.payout) == [1800, 1800]
+}
+
 // Figures come in a few large steps, so that pay, debts and losses are often of the same size.
 type Few = Int where 0 <= it <= 7
 
