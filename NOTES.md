@@ -16,6 +16,7 @@
 9. The owner gets exactly what's taken off the crew's slips.
 10. One member's charges never change a shipmate's slip.
 11. An office that follows README.md's examples isn't aborted, and can settle its next trip after running out of memory.
+12. Correcting a trip by README.md's steps never takes more off a member than they owed. Whenever a trip is settled again, each member's charges are what it last took off them, and if it now takes less, the difference is owing again.
 
 ## Other rules
 - A lot is dated or mixed. A mixed lot gives a species and a span of days, which includes both ends and may be far wider than the trip. Its `caught_on` is ignored.
@@ -27,7 +28,7 @@
 - The crew's money is rounded once for each run of catch days with the same people aboard, and not for each lot. An odd cent goes to whoever lost the most by rounding, or on a tie to the one who's listed first. The money is divided among the runs in the same way, and there a tie goes to the earlier run.
 - Odd cents aren't evened out, so two hands with the same shares and days can end a cent apart for each run. And one more cent to divide can cost someone a cent, even if it came from moving an expense to the owner: shares of 6, 6 and 2 divide 10 cents as 4, 4 and 2, but 11 as 5, 5 and 1.
 - Expenses have no date, so they and any recovered loss are spread over the whole catch by its value. A late joiner helps to pay costs from before they joined, and a new hand helps to repay a loss from a trip that they weren't on.
-- A correction is a change of weight and not a new weight. A lot may have several, and they add up. One for a lot that isn't in the trip is refused, so to correct an earlier trip, settle that trip again, with the loss that it was first brought. If it then carries a different loss, settle the later trips again too.
+- A correction is a change of weight and not a new weight. A lot may have several, and they add up. One for a lot that isn't in the trip is refused, so an earlier trip is corrected by settling it again, by README.md's steps.
 - An expense whose category isn't in the agreement is refused, as is a negative one. So take a refund off its expense first.
 - A cost rule whose side isn't one of the three is refused, even if no expense is in its category. One whose side was never set is common, which is 0 in C.
 - A lot is refused if nobody with a share was aboard on its day, or on any day that it draws on if it's mixed. If that's true of several lots, the first is named.

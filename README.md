@@ -156,7 +156,20 @@ crewshare_Member hand = {.id = 7, .shares = 100, .stints = {&days, 1, 0}, .perso
 
 Their slip's `charges_taken` is what came off their `payout`, and the owner's `charges_taken` is the total, which the owner's `payout` or `top_up` already counts.
 
-**Mark the slip's `charges_taken` as paid, and not the amount that you passed in.** Charges never take anyone below their guaranteed minimum, or below 0.00, so it may be less. The rest stays owing in their account, and you can pass it in again with a later trip.
+**Mark the slip's `charges_taken` as paid, and not the amount that you passed in.** Charges never take anyone below their guaranteed minimum, or below 0.00, so it may be less. The rest stays owing in their account, and you can pass it in again with the next new trip.
+
+## Correcting a paid trip
+Keep each trip's figures, its agreement and its latest settlement. To correct one, settle it again.
+
+1. **Change its figures.** For a weight, add a correction, and keep those that it already has.
+2. **Give each member, as their `personal_charges`, what this trip last took off them.** That's `charges_taken` on its latest slip, or 0 if they had no slip. Don't give what they owed then or owe now, since a later trip may have taken the rest.
+3. **Settle it with the loss that the trip before it now carries.** If an earlier trip has been corrected, that may not be the loss that it was first brought. A boat's first trip keeps the loss that it began with.
+4. **If its `carried` has changed, settle the next trip again too,** by steps 2 to 4. If there's no next trip, keep the new `carried` for when there is.
+5. **Once they're all settled, put the new settlements in place of the old.** If one was refused or stopped, change no records until you've mended it.
+6. **If a trip now takes less off a member, the difference is owing again,** so add it to their account. If they're no longer in its crew, that's all that it took.
+7. **Pay only the difference** between the new and old slips, in each `payout` and in the owner's `top_up` and `recovered`. It may show that someone was overpaid, which the library leaves to you.
+
+Say that a hand owed 2,000.00, and a trip took their whole share of 1,500.00. To correct it, give their charges as 1,500.00. If their share rises to 1,800.00, they're paid 300.00. If it falls to 1,200.00, then 300.00 is owing again.
 
 ## How a trip is settled
 1. **Sales.** Each lot is worth its corrected weight times its price. Mixed lots with the same species and span are added together, and divided among the span's days by that species' logged weights. The settlement lists each day's value.
@@ -203,7 +216,7 @@ These rules hold for every trip that the library settles, with a crew of any siz
 
 **Where the proofs stop**
 - The rules on dividing money hold up to rounding, and the totals are exact. Each part is proved to be its exact amount, rounded up or down to a cent. Mixed lots are divided once for each species and span. Shares and bonuses are divided among the *runs* of catch days with the same people aboard, and then among those people. So a slip can be off by up to two cents for each run.
-- The proofs don't follow a boat from trip to trip. It's up to the office to pass each `carried` to the next trip once, and to keep each member's account of charges. If you settle a trip again after a correction, its `charges_taken` may change, so put that account right too.
+- The proofs don't follow a boat from trip to trip. It's up to the office to pass each `carried` to the next trip once, to keep each member's account of charges, and to follow the steps for [correcting a paid trip](#correcting-a-paid-trip).
 - They're about calls that return, and stop at the C interface. They rely on what the standard library claims of its routines.
 
 ## What's only tested
@@ -212,6 +225,7 @@ These rules hold for every trip that the library settles, with a crew of any siz
 - That "too large" is given only when something is, and the words in which `crewshare_explain` puts each reason.
 - That the routines it takes from the standard library never abort a call.
 - The C interface, including that each `side` that isn't one of the header's constants is refused.
+- That the steps for correcting a paid trip never take more off a member than they owed, and neither repeat nor forget a loss. A model office follows them through generated seasons.
 - That first.c and guarded.c run as shown. Memory is also made to run out at each of guarded.c's allocations, on several trips, and it has to release everything and settle the next trip.
 - Speed. A year's trip with a million dated lots and a crew of 365 takes under a second, even with a stint for each day aboard. A million mixed lots, from 52 weekly landings of 50 species, take about as long as a million dated ones. Time grows with the lots and the logbook, with the logged days in each different species and span, and with the days of catch times the crew's stints.
 

@@ -119,8 +119,8 @@ pub data Settlement {
   days: List<CatchDay>,
 }
 
-// Works out everyone's slip for one trip. `brought` is the loss that the boat's last settlement
-// carried, or zeros if there wasn't one.
+// Works out everyone's slip for one trip. `brought` is the loss that the boat's previous trip
+// carries, in its latest settlement, or zeros if there wasn't one.
 export fn settle(trip: Trip, agreement: Agreement, brought: Loss) -> Settlement fails Problem {
   // A mistake is always refused. Good figures are always settled, unless the guarantees could come
   // to more than can be counted.

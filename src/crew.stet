@@ -21,7 +21,8 @@ pub data Member {
   daily_minimum: Money,
   // These may come in any order, but mustn't overlap.
   stints: List<Stint>,
-  // What they owe the owner for goods from the boat's stores. It may be 0. In C, it's in cents.
+  // What they owe the owner for goods from the boat's stores. It may be 0. If the trip is being
+  // settled again, give its last `charges_taken` instead. In C, it's in cents.
   personal_charges: Money = 0,
 }
 

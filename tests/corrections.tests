@@ -22,8 +22,8 @@ const no_loss = Loss { common: 0, crew: 0 }
 const ann = MemberId(1)
 const bo = MemberId(2)
 
-// A trip as it was first settled, with the settlement that now stands.
-data Paid { trip: Trip, brought: Loss, settled: Settlement }
+// A trip's latest figures, and their settlement.
+data Paid { trip: Trip, settled: Settlement }
 
 type Office { paid: List<Paid> = [], loss: Loss = no_loss, owing: Map<MemberId, Money> = Map() }
 
@@ -38,25 +38,22 @@ fn Office.pay(edit self, figures: Trip) {
   for edit member in trip.crew { member.personal_charges = @owed_by(member.id) }
   settled = settle(trip, terms, @loss)
   for slip in settled.crew { @charge(slip.member, -slip.charges_taken) }
-  @paid.push(Paid { trip, brought: @loss, settled })
+  @paid.push(Paid { trip, settled })
   @loss = settled.carried
 }
 
-// These are the steps that NOTES.md and README.md give, so keep them the same.
+// These are the steps under "Correcting a paid trip" in README.md, so keep them the same.
 fn Office.correct(edit self, corrected: Int, figures: Trip) {
-  var loss = @paid[corrected].brought
+  var loss = if corrected == 0 { no_loss } else { @paid[corrected - 1].settled.carried }
   for at in corrected..@paid.size {
     last = copy @paid[at]
     var trip = if at == corrected { copy figures } else { copy last.trip }
-    for edit member in trip.crew {
-      member.personal_charges =
-        last.trip.crew.filter(was => was.id == member.id).sum(was => was.personal_charges)
-    }
+    for edit member in trip.crew { member.personal_charges = last.settled.taken_off(member.id) }
 
     settled = settle(trip, terms, loss)
     for slip in last.settled.crew { @charge(slip.member, slip.charges_taken) }
     for slip in settled.crew { @charge(slip.member, -slip.charges_taken) }
-    @paid[at] = Paid { ..last, trip, settled }
+    @paid[at] = Paid { trip, settled }
     loss = settled.carried
     if loss == last.settled.carried { return }
   }
