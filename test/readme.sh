@@ -26,3 +26,16 @@ fi
 cc -O2 -Wall -Wextra -Werror -iquote out -iquote . ../../hosts/c/guarded_tests.c \
   out/libcrewshare.a -pthread -o out/guarded_tests
 out/guarded_tests
+
+# A settlement can't show these mistakes, so a paragraph has to warn of each, with all these words.
+warns() {
+  paragraphs=$(cat ../../README.md)
+  for words in "$@"; do
+    paragraphs=$(printf '%s\n' "$paragraphs" | grep -F -- "$words") || {
+      echo "README.md has no warning with the words: $*" >&2
+      exit 1
+    }
+  done
+}
+
+warns '`side`' 'unset is common' '`recovery_percent`' 'never repaid' '10000'

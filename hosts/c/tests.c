@@ -118,6 +118,29 @@ static void test_personal_charges(void) {
   crewshare_drop_Settlement(&settled);
 }
 
+// A common loss of 1,000.00 is brought to sales of 5,000.00, which two equal hands caught.
+static void check_recovery(crewshare_Agreement agreement, int64_t recovered, int64_t payout) {
+  crewshare_Lot lot = {.id = 1, .caught_on = 1, .weight = 1000000, .price_per_kg = 500};
+  crewshare_Stint days = {.first = 1, .last = 4};
+  crewshare_Member crew[] = {{.id = 1, .shares = 1, .stints = {&days, 1, 0}},
+                             {.id = 2, .shares = 1, .stints = {&days, 1, 0}}};
+  crewshare_Settlement settled = settle(&(Books){
+      .trip = {.lots = {&lot, 1, 0}, .crew = {crew, 2, 0}},
+      .agreement = agreement,
+      .loss = {.common = 100000},
+  });
+
+  CHECK(settled.owner.recovered == recovered && settled.carried.common == 100000 - recovered);
+  CHECK(settled.crew.data[0].payout == payout && settled.crew.data[1].payout == payout);
+  crewshare_drop_Settlement(&settled);
+}
+
+static void test_unset_recovery(void) {
+  check_recovery((crewshare_Agreement){.owner_percent = 4000, .recovery_percent = 10000},
+                 100000, 120000);
+  check_recovery((crewshare_Agreement){.owner_percent = 4000}, 0, 150000);
+}
+
 static void test_empty_books(void) {
   crewshare_Settlement settled = settle(&(Books){0});
   CHECK(settled.sales == 0 && settled.crew.size == 0 && settled.owner.top_up == 0);
@@ -359,6 +382,7 @@ int main(void) {
   test_slips();
   test_mixed_lot();
   test_personal_charges();
+  test_unset_recovery();
   test_empty_books();
   test_refusals();
   test_unknown_sides();
