@@ -53,7 +53,7 @@ owner 60000, crew 90000
 
 Money is in cents, weights are in grams, and percentages are in hundredths, so 4000 is 40%. Days are counted in any numbering that goes up by one each day, which rules out numbers like 20270131. Lots, people, species and expense categories go by your own numbers. out/crewshare.h describes the fields.
 
-Start each record from an initializer or from zeros, so that the fields you don't use are 0. But always set a cost rule's `side`. **A side that's left unset is common,** so the crew would pay part of an expense that you meant for the owner.
+Start each record from an initializer or from zeros, so that the fields you don't use are 0. But always set a cost rule's `side` and the agreement's `recovery_percent`. **A side that's left unset is common,** so the crew would pay part of an expense that you meant for the owner. **A `recovery_percent` that's left unset is a limit of 0%,** so a loss is carried and never repaid. For no limit, give 10000.
 
 For a fuller caller, build hosts/c/office.c in the same way. It settles a poor trip, a good one with a personal charge, and one from its logbook, and prints [these slips](hosts/c/office.expected).
 
@@ -173,7 +173,7 @@ Say that a hand owed 2,000.00, and a trip took their whole share of 1,500.00. To
 
 ## How a trip is settled
 1. **Sales.** Each lot is worth its corrected weight times its price. Mixed lots with the same species and span are added together, and divided among the span's days by that species' logged weights. The settlement lists each day's value.
-2. **The common account** pays the common expenses out of the sales, and then any common loss from earlier trips. The agreement can limit how much of what's left goes to a loss.
+2. **The common account** pays the common expenses out of the sales, and then any common loss from earlier trips. At most `recovery_percent` of what the expenses leave goes to the loss.
 3. **The split.** The owner's share is a percentage of the rest.
 4. **The crew's account** gets the remainder, and pays the crew's expenses and any crew loss in the same way.
 5. **Crew shares.** What's left is spread over the catch by its value, and each day's part is divided by shares among those who were aboard that day.
