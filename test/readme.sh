@@ -39,3 +39,4 @@ warns() {
 }
 
 warns '`side`' 'unset is common' '`recovery_percent`' 'never repaid' '10000'
+warns 'logbook' 'whole record of this trip, and of no other' '`days` before you pay'

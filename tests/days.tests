@@ -150,3 +150,20 @@ test "a day whose part is 0.00 still needs someone aboard" {
   trip = logged_trip(haddock_span: (1, 5)).also_logging(entry(haddock, 0.001, 5))
   expect settle(trip, terms, no_loss) fails :nobody_aboard(LotId(2))
 }
+
+test "the logbook is taken as this trip's, so another trip's entry shows in the days and the pay" {
+  var trip = trip_of([mixed(1, cod, (1, 14), 1000, 5)]).also_logging(entry(cod, 1000, 12))
+  trip.crew = [hand(1, 1, 14), hand(2, 11, 14)]
+  own = settle(trip, terms, no_loss)
+  expect own.day_values() == [(12, 5000)] and own.payouts() == [1500, 1500]
+
+  seasons = settle(trip.also_logging(entry(cod, 1000, 1)), terms, no_loss)
+  expect seasons.day_values() == [(1, 2500), (12, 2500)] and seasons.payouts() == [2250, 750]
+}
+
+test "the logbook is taken as whole, so days that are missing from it earn nothing" {
+  var trip = trip_of([mixed(1, cod, (1, 4), 1000, 5)]).also_logging(entry(cod, 1, 4))
+  trip.crew = [hand(1, 1, 3), hand(2, 4, 4)]
+  settled = settle(trip, terms, no_loss)
+  expect settled.day_values() == [(4, 5000)] and settled.payouts() == [0, 3000]
+}
