@@ -79,6 +79,21 @@ pub proof fn logbook_never_changes_the_totals(
   }
 }
 
+// A wrong logbook can't move anyone's pay unseen. If it lists the same days with the same values as
+// the right one, every slip is the same too, so the days are all that an office has to check.
+pub proof fn wrong_logbook_shows_in_the_days(
+  trip: Trip,
+  other_logbook: List<LogEntry>,
+  agreement: Agreement,
+  brought: Loss,
+) {
+  claim if settle(trip, agreement, brought) returns one {
+    if settle(Trip { ..trip, logbook: other_logbook }, agreement, brought) returns other {
+      one.days != other.days or (one.crew == other.crew and one.owner == other.owner)
+    }
+  }
+}
+
 // Change anyone's personal charges, and each shipmate's slip stays the same. So do the sales, the
 // expenses, both accounts, the carried loss, and every share, bonus and guarantee.
 pub proof fn charges_never_touch_a_shipmate(
