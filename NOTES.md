@@ -20,7 +20,7 @@
 
 ## Other rules
 - A lot is dated or mixed. A mixed lot gives a species and a span of days, which includes both ends and may be far wider than the trip. Its `caught_on` is ignored.
-- Logbook entries come in any order, and those for the same day and species add up. They needn't match the weight sold. Those that no lot draws on are ignored, even if nobody was aboard that day.
+- The logbook is taken as the whole record of this trip, and of no other. Its entries come in any order, and those for the same day and species add up. They needn't match the weight sold. Those that no lot draws on are ignored, even if nobody was aboard that day.
 - Mixed lots with the same species and span are added together, and their value is divided once among the span's days, in the ratio of that species' logged weights. A day with no weight logged is left out. An odd cent goes to the day that lost the most by rounding, or on a tie to the earlier day. Different spans are divided separately, even if they overlap.
 - Each day that's left then counts as if it had a dated lot worth its part, even a part of 0.00. A settlement lists the days of catch in order, each once.
 - A span that runs backward is refused, and so is a mixed lot with nothing logged of its species in its span, even if it's worth nothing. A negative logbook entry is refused whether or not it's used.

@@ -134,7 +134,7 @@ refused: crew member 2 has negative personal charges
 - **A stopped call has no answer, and frees every earlier answer in its heap.** Don't read or drop those. Answers in other heaps or in none stay good, and so do your own figures and any numbers that you copied out, such as `carried`. So to hold a settlement while you make the next, keep its own heap until you've finished with it.
 
 ## Lots that mix several days
-Give such a lot its species and the span of days in which it could have been caught, in place of `caught_on`, and give the trip its logbook. One trip may have both kinds of lot.
+Give such a lot its species and the span of days in which it could have been caught, in place of `caught_on`, and give the trip its own logbook. One trip may have both kinds of lot.
 
 ```c
 enum { COD };
@@ -146,6 +146,8 @@ crewshare_Trip trip = {.lots = {&lot, 1, 0}, .crew = {&hand, 1, 0}, .logbook = {
 ```
 
 The settlement's `days` then has 1,500.00 for day 1 and 500.00 for day 3. Without `is_some`, a lot is dated. A mixed lot is refused if nothing of its species was logged in its span, so give unlogged bycatch the main species' number.
+
+**The logbook is taken as the whole record of this trip, and of no other.** A span may be wider than the trip, so with a season's logbook, a lot can draw on another trip's catch. And a day that's missing from the logbook gets nothing of a mixed lot. Either mistake moves pay between hands, and the library can't tell that you made it. So **check the settlement's `days` before you pay.** They should be just the days on which this trip caught what it sold, each with about the value that you expect.
 
 ## Personal charges
 Give a member what they owe for goods from the boat's stores, as one amount. Left unset, it's 0.
@@ -195,6 +197,7 @@ These rules hold for every trip that the library settles, with a crew of any siz
 **The days of catch**
 - A day is listed just when a lot is dated on it, or a mixed lot has its species logged on that day of its span. The days are in order, each once, and their values add up to the sales.
 - Each day is worth its dated lots, plus its part of the mixed lots by logged weight. It gets nothing of a mixed lot unless it's in the span and has that species logged.
+- Changing the logbook can't change any slip without also changing the listed days or their values.
 
 **The crew's pay**
 - The crew's money is spread over the catch by its value, and divided by shares among those who were aboard.
@@ -216,6 +219,7 @@ These rules hold for every trip that the library settles, with a crew of any siz
 
 **Where the proofs stop**
 - The rules on dividing money hold up to rounding, and the totals are exact. Each part is proved to be its exact amount, rounded up or down to a cent. Mixed lots are divided once for each species and span. Shares and bonuses are divided among the *runs* of catch days with the same people aboard, and then among those people. So a slip can be off by up to two cents for each run.
+- The proofs take the logbook as given, and can't tell whether it's this trip's or whether it's complete.
 - The proofs don't follow a boat from trip to trip. It's up to the office to pass each `carried` to the next trip once, to keep each member's account of charges, and to follow the steps for [correcting a paid trip](#correcting-a-paid-trip).
 - They're about calls that return, and stop at the C interface. They rely on what the standard library claims of its routines.
 

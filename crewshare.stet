@@ -35,7 +35,8 @@ pub data Trip {
   corrections: List<Correction>,
   expenses: List<Expense>,
   crew: List<Member>,
-  // Each day's catch, in any order. Only mixed lots draw on it, so it may be empty.
+  // Each day's catch, in any order. Only mixed lots draw on it, so it may be empty. It's taken as
+  // the whole record of this trip, and of no other.
   logbook: List<LogEntry> = [],
 }
 
@@ -115,7 +116,7 @@ pub data Settlement {
   crew: List<CrewSlip>,
   // Keep this, and pass it in with the boat's next trip.
   carried: Loss,
-  // Each day of catch once, in order, for the crew to check.
+  // Each day of catch once, in order. Check these before you pay, as a wrong logbook shows here.
   days: List<CatchDay>,
 }
 
