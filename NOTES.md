@@ -1,8 +1,7 @@
 # Notes
 
 ## Open questions
-1. **May personal charges take someone's pay below their guaranteed minimum?** The ticket says that charges come off the payout, and doesn't mention rule 4 below. So that rule is kept, and they may not: a hand with a share of 1,500.00, a minimum of 1,400.00 and charges of 250.00 has 100.00 taken off, and is paid 1,400.00. Someone who's paid just their minimum, such as a trainee, never has anything taken off. If the minimum is meant to be before charges, rule 4 has to change.
-2. **What becomes of charges that the pay can't cover?** The trip is still settled, and they stay owing in the member's account, which the office keeps. It may pass them in again with a later trip. They aren't added to the carried loss, which shipmates would repay.
+1. **What should the office do when a correction shows that a hand was overpaid?** A hand who was paid 1,500.00 has a payout of 1,200.00 once the trip is corrected by -200 kg. The rule on corrections covers only charges, and by rule 4 below no slip asks for money. So README.md leaves the 300.00 to the office.
 
 ## What must always hold
 1. Sales plus any owner top-up equal expenses, recovered losses and payouts, to the cent.
@@ -31,16 +30,17 @@
 - A correction is a change of weight and not a new weight. A lot may have several, and they add up. One for a lot that isn't in the trip is refused, so an earlier trip is corrected by settling it again, by README.md's steps.
 - An expense whose category isn't in the agreement is refused, as is a negative one. So take a refund off its expense first.
 - A cost rule whose side isn't one of the three is refused, even if no expense is in its category. One whose side was never set is common, which is 0 in C.
-- A lot is refused if nobody with a share was aboard on its day, or on any day that it draws on if it's mixed. If that's true of several lots, the first is named.
+- A lot is refused if nobody with a share was aboard on its day, or on any day that it draws on if it's mixed. If that's true of several lots, the first is named. So a crew in which nobody has a share can't sell a lot, even if the owner takes 100%.
 - Both the first and the last day of a stint count as whole days aboard. Someone may leave and rejoin, but stints that overlap or run backward are refused.
 - Someone with no shares, such as a trainee, is paid just their minimum. An owner who fishes is listed in the crew too, and gets both slips.
 - A minimum is the daily figure times the days aboard, and is compared with the whole trip's share and bonus together.
 - The bonus is a percentage of what the common account has left above the threshold. It's spread over the catch as shares are, and skippers who were aboard together divide it evenly. The part for catch made with no skipper aboard stays with the owner.
 - The owner pays the bonus and the guaranteed minimums, and never gets them back from a later trip.
-- A member's personal charges are one amount for the trip, which is 0.00 if it's unset. They come off whatever the share and bonus leave above the member's minimum, or above 0.00 if there's none. The slip shows only what was taken off.
+- A member's personal charges are one amount for the trip, which is 0.00 if it's unset. They come off whatever the share and bonus leave above the member's minimum, or above 0.00 if there's none. The slip shows only what was taken off. The rest stays owing in the office's account, and out of the carried loss.
 - The owner's slip shows the total that was taken off. It lowers any top-up first, and the rest adds to the owner's payout.
 - Personal charges aren't a trip expense, and play no part in the accounts, a share, a bonus, a guarantee or the carried loss.
 - Negative personal charges are refused, and the member is named. So take a refund off the member's account first.
+- An old common loss is repaid before this trip's crew expenses and before the bonus. So repaying it can cancel the bonus, or leave the crew with a loss of its own.
 - A recovered loss goes to the owner, who advanced it. It's shown apart from the owner's payout and top-up, so one slip can have both a recovered loss and a top-up.
 - A loss counts as repaid even if the owner's own guarantee pays for it, as when recovering it takes a hand's whole share and the owner makes that up to their minimum.
 - A loss bears no interest and never expires. The crew's loss belongs to the boat's crew as a whole, and doesn't follow someone who leaves.
