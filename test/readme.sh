@@ -1,5 +1,6 @@
 #!/bin/sh
 # Runs README.md's programs by its own commands, and compares what they print with what it shows.
+# It also tests guarded.c when memory runs out, and that the warnings are there.
 set -eu
 
 rm -rf dist/readme
@@ -27,7 +28,7 @@ cc -O2 -Wall -Wextra -Werror -iquote out -iquote . ../../hosts/c/guarded_tests.c
   out/libcrewshare.a -pthread -o out/guarded_tests
 out/guarded_tests
 
-# A settlement can't show these mistakes, so a paragraph has to warn of each, with all these words.
+# The library can't detect these mistakes, so a paragraph has to warn of each, with all these words.
 warns() {
   paragraphs=$(cat ../../README.md)
   for words in "$@"; do
