@@ -1,8 +1,8 @@
-fn lot(id: Int, weight: Kilograms, price_per_kg: Money) -> Lot {
-  Lot { id: LotId(id), caught_on: 1, weight, price_per_kg }
-}
+import /tests/helpers { correction, dated }
 
-fn correction(id: Int, change: Kilograms) -> Correction { Correction { lot: LotId(id), change } }
+fn lot(id: Int, weight: Kilograms, price_per_kg: Money) -> Lot {
+  dated(id, 1, weight, price_per_kg)
+}
 
 test "a lot is worth its weight times its price, to the nearest cent" {
   sales = price_lots([lot(1, 412.5, 3.20), lot(2, 0.5, 0.01), lot(3, 0.499, 0.01)], [])

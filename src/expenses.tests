@@ -1,16 +1,7 @@
 import ./money { max_amount }
+import /tests/helpers { bill, food, fuel, repairs, usual }
 
-const fuel = Category(1)
-const food = Category(2)
-const repairs = Category(3)
-
-const rules: List<CostRule> = [
-  CostRule(fuel, :common),
-  CostRule(food, :crew),
-  CostRule(repairs, :owner),
-]
-
-fn bill(category: Category, amount: Money) -> Expense { Expense { category, amount } }
+const rules = usual.cost_rules
 
 test "each expense goes to the side that the agreement names" {
   expenses = [bill(fuel, 900), bill(repairs, 40.50), bill(food, 120), bill(fuel, 0.25)]

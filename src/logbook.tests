@@ -1,9 +1,4 @@
-const cod = Species(1)
-const haddock = Species(2)
-
-fn entry(species: Species, day: Day, weight: Kilograms) -> LogEntry {
-  LogEntry { day, species, weight }
-}
+import /tests/helpers { cod, entry, haddock }
 
 test "entries for the same day and species add up, in any order" {
   logbook = [entry(cod, 4, 120), entry(haddock, 4, 450), entry(cod, -1, 600), entry(cod, 4, 80.5)]

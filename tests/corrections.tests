@@ -1,24 +1,12 @@
 // An office that keeps a boat's accounts, and corrects its paid trips just as it's instructed to.
 
-import /crewshare { Agreement, Bonus, Settlement, Trip, settle }
-import /src/auction { Correction, Kilograms, Lot }
-import /src/crew { Member, Stint }
-import /src/expenses { CostRule, Expense }
+import /crewshare { Settlement, Trip, settle }
+import /src/auction { Kilograms }
 import /src/money { Money }
-import /src/problem { Category, LotId, MemberId }
+import /src/problem { MemberId }
 import /src/split { Loss }
+import ./helpers { bill, correction, food, fuel, no_loss, payouts, plain_trip, usual }
 
-const fuel = Category(1)
-const food = Category(2)
-
-const terms = Agreement {
-  owner_percent: 40,
-  recovery_percent: 100,
-  skipper_bonus: Bonus { percent: 0, threshold: 0 },
-  cost_rules: [CostRule(fuel, :common), CostRule(food, :crew)],
-}
-
-const no_loss = Loss { common: 0, crew: 0 }
 const ann = MemberId(1)
 const bo = MemberId(2)
 
@@ -36,7 +24,7 @@ fn Office.charge(edit self, member: MemberId, amount: Money) {
 fn Office.pay(edit self, figures: Trip) {
   var trip = copy figures
   for edit member in trip.crew { member.personal_charges = @owed_by(member.id) }
-  settled = settle(trip, terms, @loss)
+  settled = settle(trip, usual, @loss)
   for slip in settled.crew { @charge(slip.member, -slip.charges_taken) }
   @paid.push(Paid { trip, settled })
   @loss = settled.carried
@@ -50,7 +38,7 @@ fn Office.correct(edit self, corrected: Int, figures: Trip) {
     var trip = if at == corrected { copy figures } else { copy last.trip }
     for edit member in trip.crew { member.personal_charges = last.settled.taken_off(member.id) }
 
-    settled = settle(trip, terms, loss)
+    settled = settle(trip, usual, loss)
     for slip in last.settled.crew { @charge(slip.member, slip.charges_taken) }
     for slip in settled.crew { @charge(slip.member, -slip.charges_taken) }
     @paid[at] = Paid { trip, settled }
@@ -70,19 +58,8 @@ fn Office.taken_off(self, member: MemberId) -> List<Money> {
   @paid.map(paid => paid.settled.taken_off(member))
 }
 
-fn hand(id: MemberId) -> Member {
-  stints: List<Stint> = [Stint { first: 1, last: 4 }]
-  Member { id, is_skipper: false, shares: 1, daily_minimum: 0, stints }
-}
-
-// Before its correction, this trip's shares are 2,000.00 for the owner and 1,500.00 for each hand.
 fn trip_corrected_by(change: Kilograms) -> Trip {
-  Trip {
-    lots: [Lot { id: LotId(1), caught_on: 1, weight: 1000, price_per_kg: 5 }],
-    corrections: [Correction { lot: LotId(1), change }],
-    expenses: [],
-    crew: [hand(ann), hand(bo)],
-  }
+  Trip { ..plain_trip(), corrections: [correction(1, change)] }
 }
 
 test "correcting an earlier trip doesn't take what a later one already took" {
@@ -114,28 +91,28 @@ test "what a corrected trip no longer takes is owing again" {
 
 test "correcting a trip doesn't bring back a loss that an earlier correction cleared" {
   var office = Office {}, poor = trip_corrected_by(0)
-  poor.expenses.push(Expense { category: fuel, amount: 6000 })
+  poor.expenses.push(bill(fuel, 6000))
   office.pay(poor)
   office.pay(trip_corrected_by(0))
   expect office.paid[1].settled.owner.recovered == 1000
 
-  poor.corrections.push(Correction { lot: LotId(1), change: 200 })
+  poor.corrections.push(correction(1, 200))
   office.correct(0, poor)
   office.correct(1, trip_corrected_by(200))
   expect office.paid[1].settled.owner.recovered == 0
-  expect office.paid[1].settled.crew.map(slip => slip.payout) == [1800, 1800]
+  expect payouts(office.paid[1].settled) == [1800, 1800]
 }
 
 // Figures come in a few large steps, so that pay, debts and losses are often of the same size.
 type Few = Int where 0 <= it <= 7
 
-data Draft { catch_size: Few, fuel: Few, food: Few, minimum: Few, has_bo: Bool }
+data Draft { catch_size: Few, fuel_bill: Few, food_bill: Few, minimum: Few, has_bo: Bool }
 type Event = buy(Bool, Few) | sail(Draft) | correct(Few, Draft) | repeat(Few)
 
 fn Draft.trip(self) -> Trip {
   var trip = trip_corrected_by(Kilograms.units(@catch_size * 200_001 - 1_000_000))
-  trip.expenses.push(Expense { category: fuel, amount: Money.units(@fuel * 50_000) })
-  trip.expenses.push(Expense { category: food, amount: Money.units(@food * 10_000) })
+  trip.expenses.push(bill(fuel, Money.units(@fuel_bill * 50_000)))
+  trip.expenses.push(bill(food, Money.units(@food_bill * 10_000)))
   trip.crew[0].daily_minimum = Money.units(@minimum * 2500)
   if not @has_bo { trip.crew.truncate(1) }
   trip

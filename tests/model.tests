@@ -1,5 +1,5 @@
 // Compares `settle` with a plain model, on generated seasons. The model works out every figure to
-// the cent from the rules in NOTES.md, and calls none of the library's code.
+// the cent from the rules in README.md and NOTES.md, and calls none of the library's code.
 
 import /crewshare { Agreement, Bonus, CrewSlip, Settlement, Trip, settle }
 import /src/auction { Correction, Day, Kilograms, Lot, Mix }
@@ -9,6 +9,7 @@ import /src/logbook { LogEntry }
 import /src/money { Money, Percent, Portion }
 import /src/problem { Category, LotId, MemberId, Problem, Species }
 import /src/split { Loss }
+import ./helpers { no_loss }
 
 // Drafts are small and valid, so that most of them reach every rule.
 type Cents = Int where 0 <= it <= 1_000_000
@@ -318,7 +319,7 @@ fn check_refusal(draft: DraftTrip, terms: DraftTerms, brought: Loss) {
 }
 
 test "a season agrees with the model" (terms: DraftTerms, season: [DraftTrip; 3]) {
-  var loss = Loss { common: 0, crew: 0 }
+  var loss = no_loss
   for drawn in season {
     draft = drawn.without_faults()
     if draft.lots.size < drawn.lots.size { check_refusal(drawn, terms, loss) }
@@ -349,8 +350,7 @@ test "well-logged mixed lots agree with the model" (
   }
 
   draft = draft.without_faults()
-  loss = Loss { common: 0, crew: 0 }
-  check_trip(draft, terms, loss, settle(draft.trip(), terms.agreement(), loss))
+  check_trip(draft, terms, no_loss, settle(draft.trip(), terms.agreement(), no_loss))
 }
 
 // Generated trips are seldom this crowded, and seldom have so many ties.
@@ -382,8 +382,7 @@ test "charges that are taken in full, in part or not at all agree with the model
 
   lot = DraftLot { day: 0, grams: 6000, reweighed: none, price }
   draft = DraftTrip { lots: [lot], bills: [(:owner, 500_000)], hands }
-  loss = Loss { common: 0, crew: 0 }
-  check_trip(draft, terms, loss, settle(draft.trip(), terms.agreement(), loss))
+  check_trip(draft, terms, no_loss, settle(draft.trip(), terms.agreement(), no_loss))
 }
 
 test "the order of the lots, corrections, expenses and logbook changes no slip" (
@@ -391,12 +390,12 @@ test "the order of the lots, corrections, expenses and logbook changes no slip" 
   drawn: DraftTrip,
 ) {
   var trip = drawn.without_faults().trip()
-  forward = settle(trip, terms.agreement(), Loss { common: 0, crew: 0 })
+  forward = settle(trip, terms.agreement(), no_loss)
 
   trip.lots.reverse()
   trip.corrections.reverse()
   trip.expenses.reverse()
   trip.logbook.reverse()
-  backward = settle(trip, terms.agreement(), Loss { common: 0, crew: 0 })
+  backward = settle(trip, terms.agreement(), no_loss)
   expect backward == Settlement { ..forward, lots: forward.lots.reversed() }
 }
