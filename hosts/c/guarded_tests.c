@@ -1,6 +1,7 @@
 // Tests an office that guards its calls with `settle_and_print`, from README.md's guarded.c.
 #include "check.h"
 #include "crewshare.h"
+#include "plain_trip.h"
 
 #include <limits.h>
 #include <string.h>
@@ -38,19 +39,13 @@ static void release(void *block) {
 
 enum { MB = 1000000, MANY_LOTS = 1000000 };
 
-static crewshare_Lot lot = {.id = 1, .caught_on = 1, .weight = 1000000, .price_per_kg = 500};
+// `main` fills these in. The bad crew is the plain one, with negative charges for member 2.
 static crewshare_Lot many_lots[MANY_LOTS];
-static crewshare_Stint days = {.first = 1, .last = 4};
-static crewshare_Member crew[] = {{.id = 1, .shares = 1, .stints = {&days, 1, 0}},
-                                  {.id = 2, .shares = 1, .stints = {&days, 1, 0}}};
-static crewshare_Member bad_crew[] = {
-    {.id = 1, .shares = 1, .stints = {&days, 1, 0}},
-    {.id = 2, .shares = 1, .stints = {&days, 1, 0}, .personal_charges = -1}};
+static crewshare_Member bad_crew[2];
 
-static const crewshare_Agreement terms = {.owner_percent = 4000, .recovery_percent = 10000};
-static const crewshare_Trip good_trip = {.lots = {&lot, 1, 0}, .crew = {crew, 2, 0}};
-static const crewshare_Trip bad_trip = {.lots = {&lot, 1, 0}, .crew = {bad_crew, 2, 0}};
-static const crewshare_Trip huge_trip = {.lots = {many_lots, MANY_LOTS, 0}, .crew = {crew, 2, 0}};
+static const crewshare_Trip bad_trip = {.lots = {&plain_lot, 1, 0}, .crew = {bad_crew, 2, 0}};
+static const crewshare_Trip huge_trip = {.lots = {many_lots, MANY_LOTS, 0},
+                                         .crew = {plain_crew, 2, 0}};
 
 static const char paid[] = "owner 200000, crew 150000 150000\n";
 static const char refused[] = "refused: crew member 2 has negative personal charges\n";
@@ -59,20 +54,20 @@ static const char out_of_memory[] = "out of memory\n";
 static bool prints(const crewshare_Trip *trip, size_t limit, const char *line) {
   crewshare_Loss loss = {0};
   printed[0] = '\0';
-  settle_and_print(trip, &terms, &loss, limit);
+  settle_and_print(trip, &usual, &loss, limit);
   CHECK(blocks_held == 0);
   return strcmp(printed, line) == 0;
 }
 
 static void test_plenty_of_memory(void) {
-  CHECK(prints(&good_trip, 100 * MB, paid));
+  CHECK(prints(&plain_trip, 100 * MB, paid));
   CHECK(prints(&bad_trip, 100 * MB, refused));
 }
 
 static void test_trip_after_lack_of_memory(void) {
-  CHECK(prints(&good_trip, MB, paid));
+  CHECK(prints(&plain_trip, MB, paid));
   CHECK(prints(&huge_trip, MB, out_of_memory));
-  CHECK(prints(&good_trip, MB, paid));
+  CHECK(prints(&plain_trip, MB, paid));
 }
 
 // A trip that's brought a common loss of 1,000.00, with what it should print and carry.
@@ -88,29 +83,29 @@ static bool is_answered(const Case *asked, size_t limit, long allocations) {
   crewshare_Loss loss = {.common = 100000};
   printed[0] = '\0';
   allocations_left = allocations;
-  settle_and_print(&asked->trip, &terms, &loss, limit);
+  settle_and_print(&asked->trip, &usual, &loss, limit);
   allocations_left = LONG_MAX;
 
   bool has_answer = strcmp(printed, out_of_memory) != 0;
   if (has_answer) CHECK(strcmp(printed, asked->line) == 0);
   CHECK(loss.common == (has_answer ? asked->carried : 100000) && loss.crew == 0);
   CHECK(blocks_held == 0);
-  CHECK(prints(&good_trip, MB, paid));
+  CHECK(prints(&plain_trip, MB, paid));
   return has_answer;
 }
 
 // Memory runs out at each allocation in turn, and then at each limit, until there's enough.
 static void test_every_lack_of_memory(void) {
-  crewshare_Lot mixed = lot;
+  crewshare_Lot mixed = plain_lot;
   mixed.mixed = (crewshare_MixOrNone){true, {.first = 1, .last = 4}};
   crewshare_LogEntry logbook[] = {{.day = 1, .weight = 1}, {.day = 3, .weight = 1}};
   const Case cases[] = {
-      {good_trip, "owner 160000, crew 120000 120000\n", 0},
-      {{.lots = {&mixed, 1, 0}, .crew = {crew, 2, 0}, .logbook = {logbook, 2, 0}},
+      {plain_trip, "owner 160000, crew 120000 120000\n", 0},
+      {{.lots = {&mixed, 1, 0}, .crew = {plain_crew, 2, 0}, .logbook = {logbook, 2, 0}},
        "owner 160000, crew 120000 120000\n", 0},
-      {{.lots = {many_lots, 1000, 0}, .crew = {crew, 2, 0}},
+      {{.lots = {many_lots, 1000, 0}, .crew = {plain_crew, 2, 0}},
        "owner 160000, crew 120000 120000\n", 0},
-      {{.crew = {crew, 2, 0}}, "owner 0, crew 0 0\n", 100000},
+      {{.crew = {plain_crew, 2, 0}}, "owner 0, crew 0 0\n", 100000},
       {bad_trip, refused, 100000},
 
       // This is refused before anything is allocated, so it's the reason that runs out of memory.
@@ -132,29 +127,32 @@ static void test_every_lack_of_memory(void) {
 static void test_held_answers(void) {
   crewshare_Loss loss = {0};
   crewshare_Heap own = {0}, shared = {.limit = MB};
-  crewshare_SettlementOrProblem bare = crewshare_settle(&good_trip, &terms, &loss), kept;
-  CHECK(crewshare_TRY(&own, kept = crewshare_settle(&good_trip, &terms, &loss)) ==
+  crewshare_SettlementOrProblem bare = crewshare_settle(&plain_trip, &usual, &loss), kept;
+  CHECK(crewshare_TRY(&own, kept = crewshare_settle(&plain_trip, &usual, &loss)) ==
         crewshare_RETURNED);
   const long blocks_kept = blocks_held;
 
-  CHECK(crewshare_TRY(&shared, crewshare_settle(&good_trip, &terms, &loss)) == crewshare_RETURNED);
+  CHECK(crewshare_TRY(&shared, crewshare_settle(&plain_trip, &usual, &loss)) == crewshare_RETURNED);
   CHECK(blocks_held > blocks_kept);
-  CHECK(crewshare_TRY(&shared, crewshare_settle(&huge_trip, &terms, &loss)) ==
+  CHECK(crewshare_TRY(&shared, crewshare_settle(&huge_trip, &usual, &loss)) ==
         crewshare_OUT_OF_MEMORY);
   CHECK(blocks_held == blocks_kept);
-  CHECK(crewshare_TRY(&shared, crewshare_settle(&good_trip, &terms, &loss)) == crewshare_HEAP_LOST);
+  CHECK(crewshare_TRY(&shared, crewshare_settle(&plain_trip, &usual, &loss)) ==
+        crewshare_HEAP_LOST);
   crewshare_free_heap(&shared);
 
   CHECK(bare.ok.crew.data[1].payout == 150000 && kept.ok.crew.data[1].payout == 150000);
   crewshare_drop_Settlement(&bare.ok);
   crewshare_free_heap(&own);
   CHECK(blocks_held == 0);
-  CHECK(crewshare_TRY(&own, crewshare_settle(&good_trip, &terms, &loss)) == crewshare_HEAP_LOST);
+  CHECK(crewshare_TRY(&own, crewshare_settle(&plain_trip, &usual, &loss)) == crewshare_HEAP_LOST);
 }
 
 int main(void) {
   static const crewshare_Allocator counted = {allocate, allocate_zeros, resize, release};
   crewshare_use_allocator(&counted);
+  memcpy(bad_crew, plain_crew, sizeof bad_crew);
+  bad_crew[1].personal_charges = -1;
   for (int i = 0; i < MANY_LOTS; i++) {
     many_lots[i] = (crewshare_Lot){.id = i, .caught_on = 1, .weight = 1000, .price_per_kg = 500};
   }

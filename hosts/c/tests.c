@@ -1,6 +1,7 @@
 // Tests the library as C sees it: its units, its refusals, and a very large trip.
 #include "check.h"
 #include "crewshare.h"
+#include "plain_trip.h"
 
 #include <stdio.h>
 #include <string.h>
@@ -118,17 +119,10 @@ static void test_personal_charges(void) {
   crewshare_drop_Settlement(&settled);
 }
 
-// A common loss of 1,000.00 is brought to sales of 5,000.00, which two equal hands caught.
+// A common loss of 1,000.00 is brought to the plain trip.
 static void check_recovery(crewshare_Agreement agreement, int64_t recovered, int64_t payout) {
-  crewshare_Lot lot = {.id = 1, .caught_on = 1, .weight = 1000000, .price_per_kg = 500};
-  crewshare_Stint days = {.first = 1, .last = 4};
-  crewshare_Member crew[] = {{.id = 1, .shares = 1, .stints = {&days, 1, 0}},
-                             {.id = 2, .shares = 1, .stints = {&days, 1, 0}}};
-  crewshare_Settlement settled = settle(&(Books){
-      .trip = {.lots = {&lot, 1, 0}, .crew = {crew, 2, 0}},
-      .agreement = agreement,
-      .loss = {.common = 100000},
-  });
+  crewshare_Settlement settled =
+      settle(&(Books){.trip = plain_trip, .agreement = agreement, .loss = {.common = 100000}});
 
   CHECK(settled.owner.recovered == recovered && settled.carried.common == 100000 - recovered);
   CHECK(settled.crew.data[0].payout == payout && settled.crew.data[1].payout == payout);
@@ -136,8 +130,7 @@ static void check_recovery(crewshare_Agreement agreement, int64_t recovered, int
 }
 
 static void test_unset_recovery(void) {
-  check_recovery((crewshare_Agreement){.owner_percent = 4000, .recovery_percent = 10000},
-                 100000, 120000);
+  check_recovery(usual, 100000, 120000);
   check_recovery((crewshare_Agreement){.owner_percent = 4000}, 0, 150000);
 }
 
@@ -284,21 +277,28 @@ static void test_large_trip(void) {
   crewshare_drop_Settlement(&settled);
 }
 
+// The processor time that it takes to settle a trip, whose sales and days are then checked.
+static clock_t time_to_settle(crewshare_Trip trip, int64_t sales, size_t day_count) {
+  Books books = {.trip = trip};
+  clock_t start = clock();
+  crewshare_Settlement settled = settle(&books);
+  clock_t spent = clock() - start;
+  CHECK(settled.sales == sales && settled.days.size == day_count);
+  crewshare_drop_Settlement(&settled);
+  return spent;
+}
+
 enum { YEAR = 365, HANDS = 100, MANY_LOTS = 200000 };
 
 // The processor time that it takes to settle a year's catch.
-static clock_t time_to_settle(size_t lot_count, crewshare_Member *crew, size_t crew_size) {
+static clock_t time_for_year(size_t lot_count, crewshare_Member *crew, size_t crew_size) {
   static crewshare_Lot lots[MANY_LOTS];
   for (size_t i = 0; i < lot_count; i++) {
     lots[i] = (crewshare_Lot){.id = i, .caught_on = i % YEAR, .weight = 41000, .price_per_kg = 333};
   }
 
-  Books books = {.trip = {.lots = {lots, lot_count, 0}, .crew = {crew, crew_size, 0}}};
-  clock_t start = clock();
-  crewshare_Settlement settled = settle(&books);
-  clock_t spent = clock() - start;
-  crewshare_drop_Settlement(&settled);
-  return spent;
+  crewshare_Trip trip = {.lots = {lots, lot_count, 0}, .crew = {crew, crew_size, 0}};
+  return time_to_settle(trip, (int64_t)lot_count * 41 * 333, YEAR);
 }
 
 // An office that keeps a daily muster has a stint for each day aboard.
@@ -312,7 +312,7 @@ static void test_daily_stints(void) {
     yearly[i] = (crewshare_Member){.id = i, .shares = 100, .stints = {&year, 1, 0}};
   }
 
-  CHECK(time_to_settle(MANY_LOTS, daily, HANDS) < 4 * time_to_settle(MANY_LOTS, yearly, HANDS));
+  CHECK(time_for_year(MANY_LOTS, daily, HANDS) < 4 * time_for_year(MANY_LOTS, yearly, HANDS));
 }
 
 // However the crew is listed, its cost should add to the cost of the lots, and not multiply it.
@@ -322,7 +322,7 @@ static void test_lots_and_crew_add_up(void) {
   static crewshare_Stint stints[STINTS], year = {.first = 0, .last = YEAR - 1};
   static crewshare_Member crew[STINTS];
   crewshare_Member lone_hand = {.shares = 100, .stints = {&year, 1, 0}};
-  clock_t for_lots = time_to_settle(MANY_LOTS, &lone_hand, 1);
+  clock_t for_lots = time_for_year(MANY_LOTS, &lone_hand, 1);
 
   const int crew_sizes[] = {1, 20, 365, STINTS};
   for (size_t choice = 0; choice < sizeof crew_sizes / sizeof *crew_sizes; choice++) {
@@ -339,8 +339,8 @@ static void test_lots_and_crew_add_up(void) {
         crew[i] = (crewshare_Member){.id = i, .shares = 100, .stints = own};
       }
 
-      clock_t for_crew = time_to_settle(YEAR, crew, size);
-      CHECK(time_to_settle(MANY_LOTS, crew, size) < 4 * (for_lots + for_crew));
+      clock_t for_crew = time_for_year(YEAR, crew, size);
+      CHECK(time_for_year(MANY_LOTS, crew, size) < 4 * (for_lots + for_crew));
     }
   }
 }
@@ -362,15 +362,9 @@ static clock_t time_for_landings(bool is_mixed) {
 
   crewshare_Stint year = {.first = 0, .last = DAYS - 1};
   crewshare_Member hand = {.shares = 100, .stints = {&year, 1, 0}};
-  Books books = {.trip = {.lots = {lots, LOTS, 0}, .crew = {&hand, 1, 0}}};
-  if (is_mixed) books.trip.logbook = (crewshare_LogEntryList){logbook, ENTRIES, 0};
-
-  clock_t start = clock();
-  crewshare_Settlement settled = settle(&books);
-  clock_t spent = clock() - start;
-  CHECK(settled.sales == (int64_t)LOTS * 41 * 333 && settled.days.size == DAYS);
-  crewshare_drop_Settlement(&settled);
-  return spent;
+  crewshare_Trip trip = {.lots = {lots, LOTS, 0}, .crew = {&hand, 1, 0}};
+  if (is_mixed) trip.logbook = (crewshare_LogEntryList){logbook, ENTRIES, 0};
+  return time_to_settle(trip, (int64_t)LOTS * 41 * 333, DAYS);
 }
 
 static void test_mixed_lots_are_as_quick(void) {
