@@ -12,7 +12,9 @@ pub type MemberId = distinct Int
 // The office's own number for a species of fish.
 pub type Species = distinct Int
 
-// A mistake in the figures. Where a case holds a number, it says which entry is at fault.
+// A mistake in the figures. Where a case holds a number, it says which entry is at fault. C offices
+// rely on each case's `kind`, which is its position in this list. So add a new case at the end, and
+// never move or remove one.
 pub type Problem =
   | duplicate_lot(LotId)
   | negative_price(LotId)

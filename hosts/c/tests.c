@@ -188,6 +188,31 @@ static void test_refusals(void) {
   REFUSES(crew[1].personal_charges = INT64_MAX, "a weight or a total is too large to count");
 }
 
+// Offices rely on these numbers, so none of them may change.
+static void test_problem_numbers(void) {
+  CHECK(crewshare_Problem_duplicate_lot == 0);
+  CHECK(crewshare_Problem_negative_price == 1);
+  CHECK(crewshare_Problem_negative_weight == 2);
+  CHECK(crewshare_Problem_unknown_lot == 3);
+  CHECK(crewshare_Problem_duplicate_category == 4);
+  CHECK(crewshare_Problem_unassigned_category == 5);
+  CHECK(crewshare_Problem_negative_expense == 6);
+  CHECK(crewshare_Problem_duplicate_member == 7);
+  CHECK(crewshare_Problem_negative_shares == 8);
+  CHECK(crewshare_Problem_negative_minimum == 9);
+  CHECK(crewshare_Problem_bad_stints == 10);
+  CHECK(crewshare_Problem_nobody_aboard == 11);
+  CHECK(crewshare_Problem_bad_percent == 12);
+  CHECK(crewshare_Problem_negative_threshold == 13);
+  CHECK(crewshare_Problem_negative_loss == 14);
+  CHECK(crewshare_Problem_too_large == 15);
+  CHECK(crewshare_Problem_unknown_side == 16);
+  CHECK(crewshare_Problem_negative_entry == 17);
+  CHECK(crewshare_Problem_backward_span == 18);
+  CHECK(crewshare_Problem_nothing_logged == 19);
+  CHECK(crewshare_Problem_negative_charges == 20);
+}
+
 // The field is a byte, so C can put any of 256 numbers in it.
 static void test_unknown_sides(void) {
   CHECK(crewshare_last_side == crewshare_Side_owner);
@@ -197,18 +222,14 @@ static void test_unknown_sides(void) {
   }
 }
 
-// Each of these would abort the office outside crewshare_TRY.
-static void test_stopped_calls(void) {
-  static Books books;
-  open_books(&books);
-  static crewshare_Heap heap = {.limit = 100};
-  CHECK(crewshare_TRY(&heap, crewshare_settle(&books.trip, &books.agreement, &books.loss)) !=
-        crewshare_RETURNED);
+// This would abort the office outside crewshare_TRY. guarded_tests.c tests a lack of memory.
+static void test_made_up_problem(void) {
+  const crewshare_Problem made_up = {.kind = UINT8_MAX};
+  crewshare_Heap heap = {0};
+  CHECK(crewshare_TRY(&heap, crewshare_explain(&made_up)) != crewshare_RETURNED);
+  crewshare_free_heap(&heap);
 
-  static const crewshare_Problem made_up = {.kind = UINT8_MAX};
-  CHECK(crewshare_TRY(NULL, crewshare_explain(&made_up)) != crewshare_RETURNED);
-
-  crewshare_Settlement settled = settle(&books);
+  crewshare_Settlement settled = settle(&(Books){.trip = plain_trip, .agreement = usual});
   crewshare_drop_Settlement(&settled);
 }
 
@@ -379,8 +400,9 @@ int main(void) {
   test_unset_recovery();
   test_empty_books();
   test_refusals();
+  test_problem_numbers();
   test_unknown_sides();
-  test_stopped_calls();
+  test_made_up_problem();
   test_extremes((crewshare_MixOrNone){0});
   test_extremes(mix(41, 1, 2));
   test_large_trip();
