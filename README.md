@@ -218,7 +218,7 @@ These rules hold for every trip that the library settles, with a crew of any siz
 - The library's own code can't overflow or read out of range.
 
 **Where the proofs stop**
-- The rules on dividing money hold up to rounding, and the totals are exact. Each part is proved to be its exact amount, rounded up or down to a cent. Mixed lots are divided once for each species and span. Shares and bonuses are divided among the *runs* of catch days with the same people aboard, and then among those people. So a slip can be off by up to two cents for each run.
+- The rules on dividing money hold up to rounding, and the totals are exact. Each part is proved to be its exact amount, rounded up or down to a cent. Mixed lots are divided once for each species and span. Shares and bonuses are divided among the *legs*, which are days of catch in a row with the same people aboard, and then among those people. So a slip can be off by up to two cents for each leg.
 - The proofs take the logbook as given, and can't tell whether it's this trip's or whether it's complete.
 - The proofs don't follow a boat from trip to trip. It's up to the office to pass each `carried` to the next trip once, to keep each member's account of charges, and to follow the steps for [correcting a paid trip](#correcting-a-paid-trip).
 - They're about calls that return, and stop at the C interface. They rely on what the standard library claims of its routines.

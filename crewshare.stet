@@ -22,12 +22,12 @@ import ./src/expenses {
   total_costs,
 }
 import ./src/legs {
-  catch_aboard, caught_with, is_fair_part, legs_ignore_charges, legs_of, runs_of, share_out,
+  catch_aboard, caught_with, is_fair_part, legs_ignore_charges, legs_of, spec_legs_of, share_out,
 }
 import ./src/logbook { LogEntry, is_logbook_valid }
 import ./src/money { Amount, Money, Percent, Portion, add_to, max_amount, portion_of }
 import ./src/problem { MemberId, Problem }
-import ./src/split { Account, Charges, Loss, Split, split_sales }
+import ./src/split { Account, Loss, Outgoings, Split, split_sales }
 
 // The office's records of one trip.
 pub data Trip {
@@ -218,10 +218,10 @@ export fn settle(trip: Trip, agreement: Agreement, brought: Loss) -> Settlement 
   costs = total_costs(trip.expenses, agreement.cost_rules)
   days = days_of_catch(trip, lots)
   check_charges(trip.crew)
-  common_charges = Charges(costs.common, brought.common)
-  crew_charges = Charges(costs.crew, brought.crew)
+  common_outgoings = Outgoings(costs.common, brought.common)
+  crew_outgoings = Outgoings(costs.crew, brought.crew)
 
-  split = split_sales(sales, common_charges, crew_charges, owner_portion, recovery_portion)
+  split = split_sales(sales, common_outgoings, crew_outgoings, owner_portion, recovery_portion)
   bonus = agreement.skipper_bonus.earned_on(split.common.left)
   crew = crew_slips(trip.crew, days, split.crew.left, bonus)
   owner = owner_slip(split, costs.owner, crew)
@@ -372,7 +372,8 @@ spec fn are_slips_for(slips: [CrewSlip], crew: [Member], days: [CatchDay]) -> Bo
   slips.size == crew.size and every i, member in crew {
     slips[i].member == member.id
       and keeps_to_own_catch(slips[i], member, days)
-      and meets_minimum(slips[i], member)
+      and counts_days_aboard(slips[i], member)
+      and is_paid_what_is_due(slips[i], member)
       and takes_own_charges(slips[i], member)
   }
 }
@@ -392,18 +393,18 @@ spec fn is_in_proportion(slip: CrewSlip, pool: Money, days: [CatchDay]) -> Bool 
   slip.share.units * whole <= pool.units * slip.catch_aboard.units + days.size * whole
 }
 
-// Whether each run's part of the crew's money went to those aboard, in the ratio of their shares.
+// Whether each leg's part of the crew's money went to those aboard, in the ratio of their shares.
 spec fn are_shares_fair(slips: [CrewSlip], pool: Money, crew: [Member], days: [CatchDay]) -> Bool {
   shares = crew.map(member => member.shares)
   every i, slip in slips {
-    is_fair_part(slip.share.units, pool.units, runs_of(days, crew), shares, i)
+    is_fair_part(slip.share.units, pool.units, spec_legs_of(days, crew), shares, i)
   }
 }
 
 // Someone who was aboard for all of a shipmate's catch gets at least as much for each share as the
-// shipmate does, give or take a cent on each slip for each run.
+// shipmate does, give or take a cent on each slip for each leg.
 spec fn nobody_is_passed_over(slips: [CrewSlip], crew: [Member], days: [CatchDay]) -> Bool {
-  cents = runs_of(days, crew).size
+  cents = spec_legs_of(days, crew).size
   slips.size == crew.size and every i, member in crew {
     every j, mate in crew {
       if every caught in days {
@@ -420,11 +421,11 @@ spec fn bonus_earned(bonus: Bonus, net: Money) -> Int {
   max(net.units - bonus.threshold.units, 0) * bonus.percent.units / 10_000
 }
 
-// Whether each run's part of the bonus went evenly to the skippers who were aboard.
+// Whether each leg's part of the bonus went evenly to the skippers who were aboard.
 spec fn are_bonuses_fair(slips: [CrewSlip], earned: Int, crew: [Member], days: [CatchDay]) -> Bool {
   skippers = crew.map(member => if member.is_skipper { 1 } else { 0 })
   every i, slip in slips {
-    is_fair_part(slip.bonus.units, earned, runs_of(days, crew), skippers, i)
+    is_fair_part(slip.bonus.units, earned, spec_legs_of(days, crew), skippers, i)
   }
 }
 
@@ -438,13 +439,16 @@ spec fn is_bonus_paid(slips: [CrewSlip], earned: Int, crew: [Member], days: [Cat
   if was_skippered { paid == earned } else { paid <= earned }
 }
 
+spec fn counts_days_aboard(slip: CrewSlip, member: Member) -> Bool {
+  slip.days_aboard == member.stints.sum(stint => stint.last - stint.first + 1)
+}
+
 // The payout is what they earned less their charges, or their minimum if that's more. The guarantee
 // takes no account of the charges.
-spec fn meets_minimum(slip: CrewSlip, member: Member) -> Bool {
+spec fn is_paid_what_is_due(slip: CrewSlip, member: Member) -> Bool {
   earned = slip.share.units + slip.bonus.units
   minimum = member.daily_minimum.units * slip.days_aboard
-  slip.days_aboard == member.stints.sum(stint => stint.last - stint.first + 1)
-    and slip.payout.units == max(earned - member.personal_charges.units, minimum)
+  slip.payout.units == max(earned - member.personal_charges.units, minimum)
     and earned + slip.guarantee.units == max(earned, minimum)
 }
 

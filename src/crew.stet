@@ -1,12 +1,12 @@
 // Who was aboard, and when.
 
 import ./auction { Day }
-import ./days { Catch }
+import ./days { CatchDayWithLot }
 import ./money { Amount, Money, add_to, max_amount }
 import ./problem { MemberId, Problem }
 
-// An unbroken run of days aboard, which includes both its first and its last. Each is a day number,
-// in any numbering that goes up by one each day. A date like 20270131 won't do, since a stint into
+// An unbroken stay aboard, which includes both its first and its last day. Each is a day number, in
+// any numbering that goes up by one each day. A date like 20270131 won't do, since a stint into
 // February would count 69 days too many.
 pub data Stint { first: Day, last: Day }
 
@@ -123,7 +123,7 @@ spec fn is_true_of_member(problem: Problem, member: Member) -> Bool {
 }
 
 // Fails unless the crew list makes sense, and has someone to share each day's catch.
-pub fn check_crew(crew: [Member], catches: [Catch]) {
+pub fn check_crew(crew: [Member], catches: [CatchDayWithLot]) {
   claim succeeds
     == (is_crew_valid(crew) and every caught in catches { has_sharer(crew, caught.day) })
   claim if fails problem {

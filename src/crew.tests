@@ -21,7 +21,7 @@ test "a mistake names its crew member" {
 }
 
 test "a lot needs someone with a share aboard" {
-  catches = [Catch { day: 3, value: 1, first_lot: LotId(8) }]
+  catches = [CatchDayWithLot { day: 3, value: 1, first_lot: LotId(8) }]
   check_crew([hand(1, [(3, 3)])], catches)
   expect check_crew([], catches) fails :nobody_aboard(LotId(8))
 
@@ -34,7 +34,7 @@ test "a refusal passes over the entries that are right" {
   expect check_crew(crew, []) fails :duplicate_member(MemberId(2))
 
   days: List<Day> = [3, 3, 4, 3, 4]
-  catches = List.filled_by(5, i => Catch { day: days[i], value: 1, first_lot: LotId(i) })
+  catches = List.filled_by(5, i => CatchDayWithLot { day: days[i], value: 1, first_lot: LotId(i) })
   expect check_crew(crew[..2], catches) fails :nobody_aboard(LotId(2))
 }
 

@@ -12,8 +12,8 @@ import ./problem { LotId, Problem }
 // What one day's catch sold for, in both kinds of lot. In C, it's a day number and cents.
 pub data CatchDay { day: Day, value: Amount }
 
-// A day's catch, with the first lot that draws on it, for a refusal to name.
-pub data Catch { day: Day, value: Amount, first_lot: LotId }
+// A CatchDay with the first lot that draws on it, for a refusal to name. The office never sees one.
+pub data CatchDayWithLot { day: Day, value: Amount, first_lot: LotId }
 
 // When a lot was caught, as far as the office knows.
 type Origin = dated(Day) | mixed(Mix)
@@ -99,12 +99,12 @@ spec fn value_on(day: Day, parts: [CatchDay]) -> Int {
   parts.sum(part => if part.day == day { part.value.units } else { 0 })
 }
 
-spec fn value_so_far(day: Day, catches: Map<Day, Catch>) -> Int {
+spec fn value_so_far(day: Day, catches: Map<Day, CatchDayWithLot>) -> Int {
   if catches.get(day) is some(caught) { caught.value.units } else { 0 }
 }
 
 // Returns each day of catch once, in the order of their first lots.
-pub fn catch_by_day(sales: [Sale], logbook: [LogEntry]) -> List<Catch> {
+pub fn catch_by_day(sales: [Sale], logbook: [LogEntry]) -> List<CatchDayWithLot> {
   proved require sales.sum(sale => sale.value) <= max_amount
   claim succeeds
     == (is_logbook_valid(logbook) and every sale in sales { has_days(sale.mixed, logbook) })
@@ -151,7 +151,7 @@ pub fn catch_by_day(sales: [Sale], logbook: [LogEntry]) -> List<Catch> {
 
   totals = tally(logbook)
   batches = batches_of(sales)
-  var catches = Map<Day, Catch>()
+  var catches = Map<Day, CatchDayWithLot>()
   for at, batch in batches {
     invariant every done in batches[..at] { has_days(mix_of(done.origin), logbook) }
     invariant catches.values().sum(caught => caught.value) == batches[..at].sum(done => done.value)
@@ -292,7 +292,7 @@ fn divide(batch: Batch, totals: [LogEntry]) -> List<CatchDay> {
   }
 }
 
-fn add_parts(edit catches: Map<Day, Catch>, parts: [CatchDay], lot: LotId) {
+fn add_parts(edit catches: Map<Day, CatchDayWithLot>, parts: [CatchDay], lot: LotId) {
   proved require catches.values().sum(caught => caught.value) + parts.sum(part => part.value)
     <= max_amount
   claim catches.values().sum(caught => caught.value)
@@ -326,12 +326,12 @@ fn add_parts(edit catches: Map<Day, Catch>, parts: [CatchDay], lot: LotId) {
 
     prove value_so_far(part.day, catches) <= catches.values().sum(caught => caught.value.units)
     prove parts[..at].sum(done => done.value) + part.value <= parts.sum(done => done.value)
-    blank = Catch { day: part.day, value: 0, first_lot: lot }
+    blank = CatchDayWithLot { day: part.day, value: 0, first_lot: lot }
     catches.get_or_insert(part.day, blank).value += part.value
   }
 }
 
-pub fn in_order(catches: [Catch]) -> List<CatchDay> {
+pub fn in_order(catches: [CatchDayWithLot]) -> List<CatchDay> {
   proved require every i, caught in catches {
     every j in 0..i { catches[j].day != caught.day }
   }

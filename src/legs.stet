@@ -1,7 +1,7 @@
 // Shares money out among those who were aboard when the catch was made.
 //
-// A leg is a part of the trip in which the same people were aboard for each catch. Sharing by leg,
-// and not by lot, keeps rounding to a cent or two for each leg, however many lots it has.
+// A leg is one or more days of catch in a row that had the same people aboard. Sharing by leg, and
+// not by lot, keeps rounding to a cent or two for each leg, however many lots it has.
 
 part proofs/legs
 
@@ -29,42 +29,48 @@ spec fn has_taker(leg: Leg, weights: [Int]) -> Bool {
   any i in 0..weights.size { leg.aboard.get(i) == true and weights[i] > 0 }
 }
 
-// A Leg as the rules describe it, which is a run of catch days with the same people aboard.
-pub spec data Run { aboard: List<Bool>, value: Int }
+// A Leg as the claims work it out, apart from the code that they check. Its value has no limit.
+pub spec data SpecLeg { aboard: List<Bool>, value: Int }
 
-pub spec fn runs_of(days: [CatchDay], crew: [Member]) -> [Run] {
+pub spec fn spec_legs_of(days: [CatchDay], crew: [Member]) -> [SpecLeg] {
   caught = days.last() else return []
-  earlier = runs_of(days[..days.size - 1], crew)
+  earlier = spec_legs_of(days[..days.size - 1], crew)
   aboard = crew.map(member => member.was_aboard(caught.day))
-  if earlier.last() is some(run) and run.aboard == aboard {
-    earlier[..earlier.size - 1] + [Run { aboard, value: run.value + caught.value.units }]
+  if earlier.last() is some(leg) and leg.aboard == aboard {
+    earlier[..earlier.size - 1] + [SpecLeg { aboard, value: leg.value + caught.value.units }]
   } else {
-    earlier + [Run { aboard, value: caught.value.units }]
+    earlier + [SpecLeg { aboard, value: caught.value.units }]
   }
 }
 
-pub spec fn as_runs(legs: [Leg]) -> [Run] {
-  legs.map(leg => Run { aboard: leg.aboard, value: leg.value.units })
+pub spec fn as_spec_legs(legs: [Leg]) -> [SpecLeg] {
+  legs.map(leg => SpecLeg { aboard: leg.aboard, value: leg.value.units })
 }
 
-// Whether `paid` is one crew member's part of an amount. The amount is divided among the runs by
-// their value, and each run's part among those aboard by their weights. Each of those divisions may
+// Whether `paid` is one crew member's part of an amount. The amount is divided among the legs by
+// their value, and each leg's part among those aboard by their weights. Each of those divisions may
 // be rounded either way, so this leaves open only who gets the odd cents.
-pub spec fn is_fair_part(paid: Int, amount: Int, runs: [Run], weights: [Int], member: Int) -> Bool {
-  whole = runs.sum(run => run.value)
-  runs.sum(run => least_cut(amount, whole, run, weights, member))
+pub spec fn is_fair_part(
+  paid: Int,
+  amount: Int,
+  legs: [SpecLeg],
+  weights: [Int],
+  member: Int,
+) -> Bool {
+  whole = legs.sum(leg => leg.value)
+  legs.sum(leg => least_cut(amount, whole, leg, weights, member))
     <= paid
-    <= runs.sum(run => most_cut(amount, whole, run, weights, member))
+    <= legs.sum(leg => most_cut(amount, whole, leg, weights, member))
 }
 
-spec fn least_cut(amount: Int, whole: Int, run: Run, weights: [Int], member: Int) -> Int {
-  aboard = weights_aboard(run.aboard, weights)
-  part_down(part_down(amount, run.value, whole), aboard.get(member) else 0, aboard.sum())
+spec fn least_cut(amount: Int, whole: Int, leg: SpecLeg, weights: [Int], member: Int) -> Int {
+  aboard = weights_aboard(leg.aboard, weights)
+  part_down(part_down(amount, leg.value, whole), aboard.get(member) else 0, aboard.sum())
 }
 
-spec fn most_cut(amount: Int, whole: Int, run: Run, weights: [Int], member: Int) -> Int {
-  aboard = weights_aboard(run.aboard, weights)
-  part_up(part_up(amount, run.value, whole), aboard.get(member) else 0, aboard.sum())
+spec fn most_cut(amount: Int, whole: Int, leg: SpecLeg, weights: [Int], member: Int) -> Int {
+  aboard = weights_aboard(leg.aboard, weights)
+  part_up(part_up(amount, leg.value, whole), aboard.get(member) else 0, aboard.sum())
 }
 
 spec fn weights_aboard(aboard: [Bool], weights: [Int]) -> [Int] {
@@ -75,7 +81,7 @@ spec fn weights_aboard(aboard: [Bool], weights: [Int]) -> [Int] {
 // Takes the days of catch in order, and returns the legs in the same order.
 pub fn legs_of(days: [CatchDay], crew: [Member]) -> List<Leg> {
   proved require days.sum(caught => caught.value) <= max_amount
-  claim as_runs(result) == runs_of(days, crew)
+  claim as_spec_legs(result) == spec_legs_of(days, crew)
   claim result.size <= days.size
   claim value_of(result) == days.sum(caught => caught.value.units)
   claim every leg in result { leg.aboard.size == crew.size }
@@ -86,7 +92,7 @@ pub fn legs_of(days: [CatchDay], crew: [Member]) -> List<Leg> {
 
   var legs = List<Leg>()
   for at, caught in days {
-    invariant as_runs(legs) == runs_of(days[..at], crew)
+    invariant as_spec_legs(legs) == spec_legs_of(days[..at], crew)
     invariant value_of(legs) == days[..at].sum(earlier => earlier.value.units)
     invariant every i, member in crew { caught_on_legs(legs, i) == caught_with(member, days[..at]) }
 
@@ -152,14 +158,14 @@ pub fn share_out(amount: Amount, legs: [Leg], weights: [Int]) -> List<Money> {
   }
 
   claim every i, total in result {
-    is_fair_part(total.units, amount.units, as_runs(legs), weights, i)
+    is_fair_part(total.units, amount.units, as_spec_legs(legs), weights, i)
   }
 
   claim keeps_ratios(result, legs, weights)
 
-  spec runs = as_runs(legs)
+  spec spec_legs = as_spec_legs(legs)
   spec whole = value_of(legs)
-  prove runs.sum(run => run.value) == whole
+  prove spec_legs.sum(leg => leg.value) == whole
   parts = split(amount, legs.map(leg => leg.value.units))
   var totals = List.filled(weights.size, Money(0))
   for at, leg in legs {
@@ -169,11 +175,11 @@ pub fn share_out(amount: Amount, legs: [Leg], weights: [Int]) -> List<Money> {
     }
 
     invariant every i, total in totals {
-      runs[..at].sum(run => least_cut(amount.units, whole, run, weights, i)) <= total.units
+      spec_legs[..at].sum(done => least_cut(amount.units, whole, done, weights, i)) <= total.units
     }
 
     invariant every i, total in totals {
-      total.units <= runs[..at].sum(run => most_cut(amount.units, whole, run, weights, i))
+      total.units <= spec_legs[..at].sum(done => most_cut(amount.units, whole, done, weights, i))
     }
 
     invariant keeps_ratios(totals, legs[..at], weights)
@@ -185,7 +191,7 @@ pub fn share_out(amount: Amount, legs: [Leg], weights: [Int]) -> List<Money> {
     invariant every i, total in totals { 0 <= total.units <= caught_on_legs(legs[..at], i) }
 
     cuts = split_leg(parts[at], leg, weights)
-    proof cuts_are_fair(cuts, parts[at].units, amount.units, whole, runs[at], weights)
+    proof cuts_are_fair(cuts, parts[at].units, amount.units, whole, spec_legs[at], weights)
     spec before = totals
     add_each(edit totals, cuts)
     proof ratios_add_up(before, cuts, totals, parts[at].units, legs, at, weights)

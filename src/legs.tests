@@ -1,11 +1,15 @@
 import ./auction { Day }
-import ./days { Catch, in_order }
+import ./days { CatchDayWithLot, in_order }
 import ./problem { LotId }
 import /tests/helpers { hand }
 
-fn sold(day: Day, value: Amount) -> Catch { Catch { day, value, first_lot: LotId(0) } }
+fn sold(day: Day, value: Amount) -> CatchDayWithLot {
+  CatchDayWithLot { day, value, first_lot: LotId(0) }
+}
 
-fn legs_for(catches: [Catch], crew: [Member]) -> List<Leg> { legs_of(in_order(catches), crew) }
+fn legs_for(catches: [CatchDayWithLot], crew: [Member]) -> List<Leg> {
+  legs_of(in_order(catches), crew)
+}
 
 test "a new leg begins when the crew changes, in whatever order the lots were sold" {
   crew = [hand(1, [(1, 4)]), hand(2, [(3, 4)])]

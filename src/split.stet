@@ -32,31 +32,31 @@ pub data Split {
 }
 
 // What one account has to pay: this trip's expenses, and then the loss from earlier trips.
-pub data Charges { expenses: Amount, loss: Amount }
+pub data Outgoings { expenses: Amount, loss: Amount }
 
-pub fn Charges.new(expenses: Amount, loss: Money) -> Charges {
+pub fn Outgoings.new(expenses: Amount, loss: Money) -> Outgoings {
   if loss < 0 { fail Problem.negative_loss }
-  Charges { expenses, loss: Amount.of(loss) else fail Problem.too_large }
+  Outgoings { expenses, loss: Amount.of(loss) else fail Problem.too_large }
 }
 
 pub fn split_sales(
   sales: Amount,
-  common_charges: Charges,
-  crew_charges: Charges,
+  common_outgoings: Outgoings,
+  crew_outgoings: Outgoings,
   owner_portion: Portion,
   recovery_portion: Portion,
 ) -> Split {
-  common = pay_from(sales, common_charges, recovery_portion)
+  common = pay_from(sales, common_outgoings, recovery_portion)
   owner_share = portion_of(common.left, owner_portion)
-  crew = pay_from(common.left - owner_share, crew_charges, recovery_portion)
+  crew = pay_from(common.left - owner_share, crew_outgoings, recovery_portion)
   Split { common, owner_share, crew }
 }
 
-fn pay_from(income: Amount, charges: Charges, recovery_portion: Portion) -> Account {
-  shortfall = max(charges.expenses - income, 0)
-  surplus = max(income - charges.expenses, 0)
-  recovered = min(charges.loss, portion_of(surplus, recovery_portion))
-  Account { income, expenses: charges.expenses, shortfall, recovered, left: surplus - recovered }
+fn pay_from(income: Amount, outgoings: Outgoings, recovery_portion: Portion) -> Account {
+  shortfall = max(outgoings.expenses - income, 0)
+  surplus = max(income - outgoings.expenses, 0)
+  recovered = min(outgoings.loss, portion_of(surplus, recovery_portion))
+  Account { income, expenses: outgoings.expenses, shortfall, recovered, left: surplus - recovered }
 }
 
 // The loss to carry to the next trip, given the one that was brought to this. It fails if the

@@ -196,27 +196,27 @@ fn DraftTrip.days(self) -> List<(Int, Int)> {
     .map(day => (day, parts.filter(part => part.day == day).sum(part => part.cents)))
 }
 
-// The runs of catch days with the same people aboard.
-fn DraftTrip.runs(self) -> List<List<TripDay>> {
-  var runs = List<List<TripDay>>()
+// The legs, each of which is days of catch in a row with the same people aboard.
+fn DraftTrip.legs(self) -> List<List<TripDay>> {
+  var legs = List<List<TripDay>>()
   for (day, _) in @days() {
-    if runs.last() is some(run) and @hands.all(hand => hand.aboard[run[0]] == hand.aboard[day]) {
-      runs[runs.size - 1].push(TripDay(day))
+    if legs.last() is some(leg) and @hands.all(hand => hand.aboard[leg[0]] == hand.aboard[day]) {
+      legs[legs.size - 1].push(TripDay(day))
     } else {
-      runs.push([TripDay(day)])
+      legs.push([TripDay(day)])
     }
   }
 
-  runs
+  legs
 }
 
 // What each hand gets of a pool, to the cent.
 fn DraftTrip.share_out(self, pool: Int, weight: fn(DraftHand) -> Int) -> List<Int> {
-  runs = @runs()
-  values = runs.map(run => @parts().filter(part => run.has(part.day)).sum(part => part.cents))
+  legs = @legs()
+  values = legs.map(leg => @parts().filter(part => leg.has(part.day)).sum(part => part.cents))
   var paid = List.filled(@hands.size, 0)
   for at, cents in divide(pool, values) {
-    weights = @hands.map(hand => if hand.aboard[runs[at][0]] { weight(hand) } else { 0 })
+    weights = @hands.map(hand => if hand.aboard[legs[at][0]] { weight(hand) } else { 0 })
     for i, cut in divide(cents, weights) { paid[i] += cut }
   }
 
@@ -229,7 +229,7 @@ fn DraftTrip.weight_aboard(self, day: TripDay, weight: fn(DraftHand) -> Int) -> 
 
 // Whether `paid` is one hand's exact part of a pool, give or take under two cents for each day on
 // which they caught something. So someone who caught nothing has to get exactly nothing. This
-// knows nothing of runs or odd cents, so it would catch a rounding rule that's unfair.
+// knows nothing of legs or odd cents, so it would catch a rounding rule that's unfair.
 fn DraftTrip.is_part(
   self,
   lots: [Part],

@@ -2,28 +2,28 @@
 
 part of legs
 
-// A fair split of a run's fair part is within that run's least and most cuts.
+// A fair split of a leg's fair part is within that leg's least and most cuts.
 proof fn cuts_are_fair(
   cuts: [Money],
   part: Int,
   amount: Int,
   whole: Int,
-  run: Run,
+  leg: SpecLeg,
   weights: [Int],
 ) {
-  require amount >= 0 and run.value >= 0 and every weight in weights { weight >= 0 }
-  require part_down(amount, run.value, whole) <= part <= part_up(amount, run.value, whole)
-  require is_fair_split(cuts, part, weights_aboard(run.aboard, weights))
+  require amount >= 0 and leg.value >= 0 and every weight in weights { weight >= 0 }
+  require part_down(amount, leg.value, whole) <= part <= part_up(amount, leg.value, whole)
+  require is_fair_split(cuts, part, weights_aboard(leg.aboard, weights))
   claim every i, cut in cuts {
-    least_cut(amount, whole, run, weights, i)
+    least_cut(amount, whole, leg, weights, i)
       <= cut.units
-      <= most_cut(amount, whole, run, weights, i)
+      <= most_cut(amount, whole, leg, weights, i)
   } by {
-    spec aboard = weights_aboard(run.aboard, weights)
+    spec aboard = weights_aboard(leg.aboard, weights)
 
     // A larger part never makes a smaller cut, so the part's bounds carry over to each cut.
-    parts_grow(part_down(amount, run.value, whole), part, aboard[i], aboard.sum())
-    parts_grow(part, part_up(amount, run.value, whole), aboard[i], aboard.sum())
+    parts_grow(part_down(amount, leg.value, whole), part, aboard[i], aboard.sum())
+    parts_grow(part, part_up(amount, leg.value, whole), aboard[i], aboard.sum())
   }
 }
 
@@ -65,19 +65,21 @@ pub proof fn legs_ignore_charges(days: List<CatchDay>, crew: List<Member>, other
   require differ_only_in_charges(crew, other)
   claim legs_of(days, crew) == legs_of(days, other)
 
-  runs_ignore_charges(days, crew, other)
+  spec_legs_ignore_charges(days, crew, other)
   spec one = legs_of(days, crew)
   spec two = legs_of(days, other)
-  prove as_runs(one) == as_runs(two)
-  prove every i, leg in one { leg == two[i] } by { prove as_runs(one)[i] == as_runs(two)[i] }
+  prove as_spec_legs(one) == as_spec_legs(two)
+  prove every i, leg in one { leg == two[i] } by {
+    prove as_spec_legs(one)[i] == as_spec_legs(two)[i]
+  }
 }
 
-proof fn runs_ignore_charges(days: [CatchDay], crew: [Member], other: [Member]) {
+proof fn spec_legs_ignore_charges(days: [CatchDay], crew: [Member], other: [Member]) {
   require differ_only_in_charges(crew, other)
-  claim runs_of(days, crew) == runs_of(days, other)
+  claim spec_legs_of(days, crew) == spec_legs_of(days, other)
 
   if days.last() is some(caught) {
-    runs_ignore_charges(days[..days.size - 1], crew, other)
+    spec_legs_ignore_charges(days[..days.size - 1], crew, other)
     prove crew.map(member => member.was_aboard(caught.day))
       == other.map(member => member.was_aboard(caught.day))
   }
