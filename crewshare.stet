@@ -14,6 +14,10 @@ import ./src/crew {
   Member, are_charges_valid, check_charges, check_crew, differ_only_in_charges, has_sharer,
   is_crew_valid, is_minimum_valid, is_true_of_crew, minimum_of,
 }
+import ./src/crew_slips {
+  are_bonuses_fair, are_shares_fair, are_slips_for, bonus_earned, crew_slips, cuts_ignore_charges,
+  have_same_earnings, is_bonus_paid, is_in_proportion, nobody_is_passed_over,
+}
 import ./src/days {
   CatchDay, catch_by_day, draws_on, has_days, in_order, is_true_of_mix, is_value_of,
 }
@@ -21,11 +25,9 @@ import ./src/expenses {
   CostRule, Expense, are_expenses_valid, assigned_to, has_one_side_each, is_true_of_costs,
   total_costs,
 }
-import ./src/legs {
-  catch_aboard, caught_with, is_fair_part, legs_ignore_charges, legs_of, spec_legs_of, share_out,
-}
 import ./src/logbook { LogEntry, is_logbook_valid }
-import ./src/money { Amount, Money, Percent, Portion, add_to, max_amount, portion_of }
+import ./src/money { Amount, Money, Percent, Portion, max_amount, portion_of }
+import ./src/owner_slip { owner_slip, owner_slip_adds_up }
 import ./src/problem { MemberId, Problem }
 import ./src/split { Account, Loss, Outgoings, Split, split_sales }
 
@@ -315,21 +317,6 @@ spec fn are_days_of(days: [CatchDay], trip: Trip) -> Bool {
   }
 }
 
-// Whether the owner pays and gets just what the crew's slips show, and the slip's lines come to its
-// payout or top-up.
-spec fn owner_slip_adds_up(owner: OwnerSlip, crew: [CrewSlip]) -> Bool {
-  owner.bonuses == crew.sum(slip => slip.bonus)
-    and owner.guarantees == crew.sum(slip => slip.guarantee)
-    and owner.charges_taken == crew.sum(slip => slip.charges_taken)
-    and owner.payout - owner.top_up
-      == owner.share
-        - owner.expenses
-        - owner.bonuses
-        - owner.guarantees
-        - owner.advanced
-        + owner.charges_taken
-}
-
 // Whether each expense came off its own side, and the crew's shares add up to all that theirs left.
 spec fn is_split_as_agreed(settled: Settlement, trip: Trip, agreement: Agreement) -> Bool {
   (common, crew, owner) = (settled.split.common, settled.split.crew, settled.owner)
@@ -365,97 +352,6 @@ spec fn keeps_track_of_losses(settled: Settlement, brought: Loss) -> Bool {
 spec fn recovers_as_agreed(account: Account, loss: Money, percent: Percent) -> Bool {
   surplus = max(account.income.units - account.expenses.units, 0)
   account.recovered.units == min(loss.units, surplus * percent.units / 10_000)
-}
-
-// Whether each crew member has a slip that keeps to their days aboard, minimum and charges.
-spec fn are_slips_for(slips: [CrewSlip], crew: [Member], days: [CatchDay]) -> Bool {
-  slips.size == crew.size and every i, member in crew {
-    slips[i].member == member.id
-      and keeps_to_own_catch(slips[i], member, days)
-      and counts_days_aboard(slips[i], member)
-      and is_paid_what_is_due(slips[i], member)
-      and takes_own_charges(slips[i], member)
-  }
-}
-
-// Neither a share nor a bonus is ever more than what was caught while its earner was aboard.
-spec fn keeps_to_own_catch(slip: CrewSlip, member: Member, days: [CatchDay]) -> Bool {
-  slip.catch_aboard.units == caught_with(member, days)
-    and 0 <= slip.share <= slip.catch_aboard
-    and 0 <= slip.bonus <= slip.catch_aboard
-    and (member.is_skipper or slip.bonus == 0)
-}
-
-// Someone who was aboard for a tenth of the catch gets at most a tenth of the crew's money, give or
-// take a cent for each day of catch.
-spec fn is_in_proportion(slip: CrewSlip, pool: Money, days: [CatchDay]) -> Bool {
-  whole = days.sum(caught => caught.value.units)
-  slip.share.units * whole <= pool.units * slip.catch_aboard.units + days.size * whole
-}
-
-// Whether each leg's part of the crew's money went to those aboard, in the ratio of their shares.
-spec fn are_shares_fair(slips: [CrewSlip], pool: Money, crew: [Member], days: [CatchDay]) -> Bool {
-  shares = crew.map(member => member.shares)
-  every i, slip in slips {
-    is_fair_part(slip.share.units, pool.units, spec_legs_of(days, crew), shares, i)
-  }
-}
-
-// Someone who was aboard for all of a shipmate's catch gets at least as much for each share as the
-// shipmate does, give or take a cent on each slip for each leg.
-spec fn nobody_is_passed_over(slips: [CrewSlip], crew: [Member], days: [CatchDay]) -> Bool {
-  cents = spec_legs_of(days, crew).size
-  slips.size == crew.size and every i, member in crew {
-    every j, mate in crew {
-      if every caught in days {
-        member.was_aboard(caught.day) or not mate.was_aboard(caught.day)
-      } {
-        (slips[j].share.units - cents) * member.shares
-          <= (slips[i].share.units + cents) * mate.shares
-      }
-    }
-  }
-}
-
-spec fn bonus_earned(bonus: Bonus, net: Money) -> Int {
-  max(net.units - bonus.threshold.units, 0) * bonus.percent.units / 10_000
-}
-
-// Whether each leg's part of the bonus went evenly to the skippers who were aboard.
-spec fn are_bonuses_fair(slips: [CrewSlip], earned: Int, crew: [Member], days: [CatchDay]) -> Bool {
-  skippers = crew.map(member => if member.is_skipper { 1 } else { 0 })
-  every i, slip in slips {
-    is_fair_part(slip.bonus.units, earned, spec_legs_of(days, crew), skippers, i)
-  }
-}
-
-// The owner never pays more than the bonus, and keeps none of it if each day had a skipper aboard.
-spec fn is_bonus_paid(slips: [CrewSlip], earned: Int, crew: [Member], days: [CatchDay]) -> Bool {
-  paid = slips.sum(slip => slip.bonus).units
-  was_skippered = every caught in days {
-    any member in crew { member.is_skipper and member.was_aboard(caught.day) }
-  }
-
-  if was_skippered { paid == earned } else { paid <= earned }
-}
-
-spec fn counts_days_aboard(slip: CrewSlip, member: Member) -> Bool {
-  slip.days_aboard == member.stints.sum(stint => stint.last - stint.first + 1)
-}
-
-// The payout is what they earned less their charges, or their minimum if that's more. The guarantee
-// takes no account of the charges.
-spec fn is_paid_what_is_due(slip: CrewSlip, member: Member) -> Bool {
-  earned = slip.share.units + slip.bonus.units
-  minimum = member.daily_minimum.units * slip.days_aboard
-  slip.payout.units == max(earned - member.personal_charges.units, minimum)
-    and earned + slip.guarantee.units == max(earned, minimum)
-}
-
-// The slip shows just what came off the pay, which is never more than they owe.
-spec fn takes_own_charges(slip: CrewSlip, member: Member) -> Bool {
-  slip.payout + slip.charges_taken == slip.share + slip.bonus + slip.guarantee
-    and 0 <= slip.charges_taken <= member.personal_charges
 }
 
 // Says what's wrong, in English.
@@ -510,134 +406,4 @@ fn days_of_catch(trip: Trip, sales: [Sale]) -> List<CatchDay> {
 
   check_crew(trip.crew, catches)
   in_order(catches)
-}
-
-// Whether, to the odd cent, the shares and bonuses depend on the crew only through the legs and the
-// weights.
-spec fn are_cut_from_legs(
-  slips: List<CrewSlip>,
-  crew: List<Member>,
-  days: List<CatchDay>,
-  pool: Amount,
-  bonus: Amount,
-) -> Bool {
-  opaque
-  legs = legs_of(days, crew)
-  slips.map(slip => slip.share) == share_out(pool, legs, crew.map(member => member.shares))
-    and slips.map(slip => slip.bonus)
-      == share_out(bonus, legs, crew.map(member => if member.is_skipper { 1 } else { 0 }))
-}
-
-fn crew_slips(
-  crew: [Member],
-  days: [CatchDay],
-  pool: Amount,
-  skipper_bonus: Amount,
-) -> List<CrewSlip> {
-  proved require days.sum(caught => caught.value) <= max_amount
-  proved require pool <= days.sum(caught => caught.value)
-    and skipper_bonus <= days.sum(caught => caught.value)
-  proved require every member in crew { member.shares >= 0 }
-  proved require every caught in days { has_sharer(crew, caught.day) }
-  proved require are_charges_valid(crew)
-  claim succeeds == every member in crew { is_minimum_valid(member) }
-  claim if fails problem { is_true_of_crew(problem, crew) or problem is :too_large }
-  claim if succeeds {
-    result.sum(slip => slip.guarantee).units <= crew.sum(member => minimum_of(member))
-  }
-
-  claim if succeeds { are_slips_for(result, crew, days) }
-  claim if succeeds {
-    every slip in result { is_in_proportion(slip, pool, days) }
-  }
-
-  claim if succeeds { are_shares_fair(result, pool, crew, days) }
-  claim if succeeds { nobody_is_passed_over(result, crew, days) }
-  claim if succeeds { result.sum(slip => slip.share) == pool }
-  claim if succeeds {
-    result.sum(slip => slip.payout) + result.sum(slip => slip.charges_taken)
-      == pool + result.sum(slip => slip.bonus) + result.sum(slip => slip.guarantee)
-  }
-
-  claim if succeeds { are_bonuses_fair(result, skipper_bonus.units, crew, days) }
-  claim if succeeds { is_bonus_paid(result, skipper_bonus.units, crew, days) }
-  claim if succeeds { result.sum(slip => slip.bonus) <= skipper_bonus }
-  claim if succeeds { result.sum(slip => slip.charges_taken) <= max_amount }
-  claim if succeeds { are_cut_from_legs(result, crew, days, pool, skipper_bonus) }
-
-  legs = legs_of(days, crew)
-  shares = share_out(pool, legs, crew.map(member => member.shares))
-  bonuses =
-    share_out(skipper_bonus, legs, crew.map(member => if member.is_skipper { 1 } else { 0 }))
-
-  var slips = List<CrewSlip>()
-  for i, member in crew {
-    invariant every earlier in crew[..i] { is_minimum_valid(earlier) }
-    invariant slips.sum(slip => slip.guarantee).units
-      <= crew[..i].sum(earlier => minimum_of(earlier))
-    invariant slips.sum(slip => slip.charges_taken)
-      <= crew[..i].sum(earlier => earlier.personal_charges)
-    invariant are_slips_for(slips, crew[..i], days)
-    invariant every slip in slips { is_in_proportion(slip, pool, days) }
-    invariant every at, slip in slips { slip.share == shares[at] and slip.bonus == bonuses[at] }
-    invariant slips.sum(slip => slip.share) == shares[..i].sum()
-    invariant slips.sum(slip => slip.bonus) == bonuses[..i].sum()
-
-    (share, bonus) = (shares[i], bonuses[i])
-    above_minimum = share + bonus - member.minimum()
-    guarantee = max(-above_minimum, 0)
-    charges_taken = min(member.personal_charges, max(above_minimum, 0))
-    slips.push(CrewSlip {
-      member: member.id,
-      days_aboard: member.days_aboard(),
-      catch_aboard: catch_aboard(legs, i),
-      share,
-      bonus,
-      guarantee,
-      payout: share + bonus + guarantee - charges_taken,
-      charges_taken,
-    })
-  }
-
-  slips
-}
-
-fn owner_slip(split: Split, expenses: Amount, crew: [CrewSlip]) -> OwnerSlip {
-  proved require 0 <= crew.sum(slip => slip.bonus) <= max_amount
-  proved require crew.sum(slip => slip.charges_taken) <= max_amount
-  proved require every slip in crew {
-    slip.bonus >= 0 and slip.guarantee >= 0 and slip.charges_taken >= 0
-  }
-
-  claim succeeds == (crew.sum(slip => slip.guarantee) <= max_amount)
-  claim if fails problem { problem is :too_large }
-  claim if succeeds {
-    owner_slip_adds_up(result, crew) and min(result.payout, result.top_up) == 0
-  }
-
-  claim if succeeds {
-    result.share == split.owner_share
-      and result.expenses == expenses
-      and result.advanced == split.common.shortfall + split.crew.shortfall
-      and result.recovered == split.common.recovered + split.crew.recovered
-  }
-
-  var guarantees: Amount = 0
-  for slip in crew { guarantees = add_to(guarantees, slip.guarantee) }
-
-  bonuses = crew.sum(slip => slip.bonus)
-  advanced = split.common.shortfall + split.crew.shortfall
-  charges_taken = crew.sum(slip => slip.charges_taken)
-  balance = split.owner_share - expenses - bonuses - guarantees - advanced + charges_taken
-  OwnerSlip {
-    share: split.owner_share,
-    expenses,
-    bonuses,
-    guarantees,
-    advanced,
-    payout: max(balance, 0),
-    top_up: max(-balance, 0),
-    recovered: split.common.recovered + split.crew.recovered,
-    charges_taken,
-  }
 }

@@ -1,4 +1,4 @@
-// A lemma about `settle`'s helpers, for the rules in proved.stet.
+// A lemma about `settle`, for the rules in proved.stet.
 
 part of crewshare
 
@@ -28,31 +28,4 @@ pub proof fn earnings_ignore_charges(
       }
     }
   }
-}
-
-proof fn cuts_ignore_charges(
-  slips: List<CrewSlip>,
-  other_slips: List<CrewSlip>,
-  crew: List<Member>,
-  other_crew: List<Member>,
-  days: List<CatchDay>,
-  pool: Amount,
-  bonus: Amount,
-) {
-  require differ_only_in_charges(crew, other_crew)
-  require max(pool, bonus) <= days.sum(caught => caught.value) <= max_amount
-  require every member in crew { member.shares >= 0 }
-  require are_cut_from_legs(slips, crew, days, pool, bonus)
-  require are_cut_from_legs(other_slips, other_crew, days, pool, bonus)
-  claim have_same_earnings(slips, other_slips)
-
-  legs_ignore_charges(days, crew, other_crew)
-  prove crew.map(member => member.shares) == other_crew.map(member => member.shares)
-  prove crew.map(member => if member.is_skipper { 1 } else { 0 })
-    == other_crew.map(member => if member.is_skipper { 1 } else { 0 })
-}
-
-spec fn have_same_earnings(slips: [CrewSlip], other: [CrewSlip]) -> Bool {
-  slips.map(slip => slip.share) == other.map(slip => slip.share)
-    and slips.map(slip => slip.bonus) == other.map(slip => slip.bonus)
 }
