@@ -6,30 +6,26 @@ must only panic explicitly
 
 part src/proofs/crewshare
 
-import ./src/auction {
-  Correction, Day, Lot, Sale, are_lots_valid, is_sale_of, is_true_of_lots, price_lots, total_value,
-  worth_of,
-}
+import ./src/accounts { is_split_as_agreed, keeps_track_of_losses, recovers_as_agreed }
+import ./src/auction { Correction, Day, Lot, Sale, is_sale_of, price_lots, total_value }
 import ./src/crew {
-  Member, are_charges_valid, check_charges, check_crew, differ_only_in_charges, has_sharer,
-  is_crew_valid, is_minimum_valid, is_true_of_crew, minimum_of,
+  Member, check_charges, check_crew, differ_only_in_charges, has_sharer, is_true_of_crew,
+  minimum_of,
 }
 import ./src/crew_slips {
   are_bonuses_fair, are_shares_fair, are_slips_for, bonus_earned, crew_slips, cuts_ignore_charges,
   have_same_earnings, is_bonus_paid, is_in_proportion, nobody_is_passed_over,
 }
-import ./src/days {
-  CatchDay, catch_by_day, draws_on, has_days, in_order, is_true_of_mix, is_value_of,
-}
-import ./src/expenses {
-  CostRule, Expense, are_expenses_valid, assigned_to, has_one_side_each, is_true_of_costs,
-  total_costs,
-}
-import ./src/logbook { LogEntry, is_logbook_valid }
+import ./src/days { CatchDay, are_days_of, catch_by_day, draws_on, in_order, is_value_of }
+import ./src/expenses { CostRule, Expense, total_costs }
+import ./src/logbook { LogEntry }
 import ./src/money { Amount, Money, Percent, Portion, max_amount, portion_of }
 import ./src/owner_slip { owner_slip, owner_slip_adds_up }
 import ./src/problem { MemberId, Problem }
-import ./src/split { Account, Loss, Outgoings, Split, split_sales }
+import ./src/refusals {
+  are_figures_valid, can_be_shared, is_loss_valid, is_true_of, is_true_of_catch,
+}
+import ./src/split { Loss, Outgoings, Split, split_sales }
 
 // The office's records of one trip.
 pub data Trip {
@@ -162,7 +158,7 @@ export fn settle(trip: Trip, agreement: Agreement, brought: Loss) -> Settlement 
   }
 
   // The days are those that the lots draw on, and they share out every cent of the sales.
-  claim if succeeds { are_days_of(result.days, trip) }
+  claim if succeeds { are_days_of(result.days, trip.lots, trip.logbook) }
   claim if succeeds { result.days.sum(caught => caught.value) == result.sales }
   claim if succeeds {
     every caught in result.days {
@@ -231,129 +227,6 @@ export fn settle(trip: Trip, agreement: Agreement, brought: Loss) -> Settlement 
   Settlement { lots, sales, expenses, split, owner, crew, carried: split.loss_after(brought), days }
 }
 
-// Whether the office's figures are free of every mistake that NOTES.md lists.
-spec fn are_figures_valid(trip: Trip, agreement: Agreement, brought: Loss) -> Bool {
-  are_lots_valid(trip.lots, trip.corrections)
-    and worth_of(trip.lots, trip.corrections) <= max_amount.units
-    and are_expenses_valid(trip.expenses, agreement.cost_rules)
-    and can_be_shared(trip)
-    and (every member in trip.crew { is_minimum_valid(member) })
-    and are_charges_valid(trip.crew)
-    and are_percents_valid(agreement)
-    and agreement.skipper_bonus.threshold >= 0
-    and is_loss_valid(brought)
-    and has_room_for_shortfalls(trip, agreement, brought)
-}
-
-// Whether the crew and the logbook make sense, and each lot has its days and someone to share them.
-spec fn can_be_shared(trip: Trip) -> Bool {
-  is_crew_valid(trip.crew)
-    and is_logbook_valid(trip.logbook)
-    and every lot in trip.lots { has_days(lot.mixed, trip.logbook) and is_manned(lot, trip) }
-}
-
-// Whether someone with a share was aboard on each day that a lot draws on.
-spec fn is_manned(lot: Lot, trip: Trip) -> Bool {
-  every day: Day {
-    if draws_on(day, lot.caught_on, lot.mixed, trip.logbook) {
-      any member in trip.crew { member.shares > 0 and member.was_aboard(day) }
-    }
-  }
-}
-
-spec fn are_percents_valid(agreement: Agreement) -> Bool {
-  0 <= agreement.owner_percent <= 100
-    and 0 <= agreement.recovery_percent <= 100
-    and 0 <= agreement.skipper_bonus.percent <= 100
-}
-
-spec fn is_loss_valid(loss: Loss) -> Bool {
-  0 <= loss.common <= max_amount and 0 <= loss.crew <= max_amount
-}
-
-// Whether each loss stays within the limit when the expenses that its account can't cover are
-// added.
-spec fn has_room_for_shortfalls(trip: Trip, agreement: Agreement, brought: Loss) -> Bool {
-  (expenses, rules) = (trip.expenses, agreement.cost_rules)
-  balance = worth_of(trip.lots, trip.corrections) - assigned_to(:common, expenses, rules)
-  surplus = max(balance, 0)
-  net = surplus - min(brought.common.units, surplus * agreement.recovery_percent.units / 10_000)
-  crew_income = net - net * agreement.owner_percent.units / 10_000
-  brought.common.units - balance <= max_amount.units
-    and brought.crew.units + assigned_to(:crew, expenses, rules) - crew_income <= max_amount.units
-}
-
-// Whether the figures really have the mistake that a problem describes, in the entry that it names.
-spec fn is_true_of(problem: Problem, trip: Trip, agreement: Agreement, brought: Loss) -> Bool {
-  match problem {
-    :bad_percent => not are_percents_valid(agreement)
-    :negative_threshold => agreement.skipper_bonus.threshold < 0
-    :negative_loss => brought.common < 0 or brought.crew < 0
-    else => is_true_of_lots(problem, trip.lots, trip.corrections)
-      or is_true_of_costs(problem, trip.expenses, agreement.cost_rules)
-      or is_true_of_crew(problem, trip.crew)
-      or is_true_of_catch(problem, trip)
-  }
-}
-
-spec fn is_true_of_catch(problem: Problem, trip: Trip) -> Bool {
-  match problem {
-    :nobody_aboard(id) => any lot in trip.lots { lot.id == id and not is_manned(lot, trip) }
-    :backward_span(_) | :nothing_logged(_) => any lot in trip.lots {
-      is_true_of_mix(problem, lot.id, lot.mixed, trip.logbook)
-    }
-    :negative_entry(species) => any entry in trip.logbook {
-      entry.species == species and entry.weight < 0
-    }
-    else => false
-  }
-}
-
-// Whether the days that the lots draw on are listed once each, in order, and no other day is.
-spec fn are_days_of(days: [CatchDay], trip: Trip) -> Bool {
-  (every i in 1..days.size { days[i - 1].day < days[i].day }) and every day: Day {
-    days.any(caught => caught.day == day)
-      == trip.lots.any(lot => draws_on(day, lot.caught_on, lot.mixed, trip.logbook))
-  }
-}
-
-// Whether each expense came off its own side, and the crew's shares add up to all that theirs left.
-spec fn is_split_as_agreed(settled: Settlement, trip: Trip, agreement: Agreement) -> Bool {
-  (common, crew, owner) = (settled.split.common, settled.split.crew, settled.owner)
-  has_one_side_each(agreement.cost_rules)
-    and common.income == settled.sales
-    and common.expenses.units == assigned_to(:common, trip.expenses, agreement.cost_rules)
-    and crew.expenses.units == assigned_to(:crew, trip.expenses, agreement.cost_rules)
-    and owner.expenses.units == assigned_to(:owner, trip.expenses, agreement.cost_rules)
-    and adds_up(common)
-    and owner.share.units == common.left.units * agreement.owner_percent.units / 10_000
-    and crew.income == common.left - owner.share
-    and adds_up(crew)
-    and settled.crew.sum(slip => slip.share) == crew.left
-}
-
-spec fn adds_up(account: Account) -> Bool {
-  account.income + account.shortfall == account.expenses + account.recovered + account.left
-    and account.shortfall.units == max(account.expenses.units - account.income.units, 0)
-}
-
-// Whether no more was recovered than was owed, and what's carried is exactly what's still owed.
-spec fn keeps_track_of_losses(settled: Settlement, brought: Loss) -> Bool {
-  (common, crew) = (settled.split.common, settled.split.crew)
-  common.recovered <= brought.common
-    and crew.recovered <= brought.crew
-    and settled.carried.common + common.recovered == brought.common + common.shortfall
-    and settled.carried.crew + crew.recovered == brought.crew + crew.shortfall
-    and settled.owner.recovered == common.recovered + crew.recovered
-    and settled.owner.advanced == common.shortfall + crew.shortfall
-}
-
-// Whether an account repaid all of its loss, or else all that the agreement lets it.
-spec fn recovers_as_agreed(account: Account, loss: Money, percent: Percent) -> Bool {
-  surplus = max(account.income.units - account.expenses.units, 0)
-  account.recovered.units == min(loss.units, surplus * percent.units / 10_000)
-}
-
 // Says what's wrong, in English.
 export fn explain(problem: Problem) -> Text { "{problem}" }
 
@@ -374,7 +247,7 @@ fn days_of_catch(trip: Trip, sales: [Sale]) -> List<CatchDay> {
     is_true_of_catch(problem, trip) or is_true_of_crew(problem, trip.crew) or problem is :too_large
   }
 
-  claim if succeeds { are_days_of(result, trip) }
+  claim if succeeds { are_days_of(result, trip.lots, trip.logbook) }
   claim if succeeds {
     result.sum(caught => caught.value) == sales.sum(sale => sale.value)
   }

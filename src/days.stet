@@ -2,7 +2,7 @@
 
 part proofs/days
 
-import ./auction { Day, Mix, Sale }
+import ./auction { Day, Lot, Mix, Sale }
 import ./logbook {
   LogEntry, entries_for, is_logbook_valid, is_tallied, logged_for, logged_on, tally,
 }
@@ -33,6 +33,14 @@ fn origin_of(sale: Sale) -> Origin {
 // Whether a lot is dated on a day, or else has its species logged on that day of its span.
 pub spec fn draws_on(day: Day, caught_on: Day, mixed: Mix?, logbook: [LogEntry]) -> Bool {
   if mixed is some(mix) { logged_on(day, mix, logbook) > 0 } else { caught_on == day }
+}
+
+// Whether the days that the lots draw on are listed once each, in order, and no other day is.
+pub spec fn are_days_of(days: [CatchDay], lots: [Lot], logbook: [LogEntry]) -> Bool {
+  (every i in 1..days.size { days[i - 1].day < days[i].day }) and every day: Day {
+    days.any(caught => caught.day == day)
+      == lots.any(lot => draws_on(day, lot.caught_on, lot.mixed, logbook))
+  }
 }
 
 // Whether a lot is dated, or else has a span that runs forward and has some weight logged.
