@@ -7,24 +7,20 @@ must only panic explicitly
 part src/proofs/crewshare
 
 import ./src/accounts { is_split_as_agreed, keeps_track_of_losses, recovers_as_agreed }
-import ./src/auction { Correction, Day, Lot, Sale, is_sale_of, price_lots, total_value }
-import ./src/crew {
-  Member, check_charges, check_crew, differ_only_in_charges, has_sharer, is_true_of_crew,
-  minimum_of,
-}
+import ./src/auction { Correction, Lot, Sale, is_sale_of, price_lots, total_value }
+import ./src/crew { Member, differ_only_in_charges, minimum_of }
+import ./src/crew_checks { check_charges, check_crew_list, check_minimums, check_someone_aboard }
 import ./src/crew_slips {
   are_bonuses_fair, are_shares_fair, are_slips_for, bonus_earned, crew_slips, cuts_ignore_charges,
   have_same_earnings, is_bonus_paid, is_in_proportion, nobody_is_passed_over,
 }
-import ./src/days { CatchDay, are_days_of, catch_by_day, draws_on, in_order, is_value_of }
+import ./src/days { CatchDay, are_days_of, catch_by_day, in_order, is_value_of }
 import ./src/expenses { CostRule, Expense, total_costs }
 import ./src/logbook { LogEntry }
 import ./src/money { Amount, Money, Percent, Portion, max_amount, portion_of }
 import ./src/owner_slip { owner_slip, owner_slip_adds_up }
 import ./src/problem { MemberId, Problem }
-import ./src/refusals {
-  are_figures_valid, can_be_shared, is_loss_valid, is_true_of, is_true_of_catch,
-}
+import ./src/refusals { are_figures_valid, is_loss_valid, is_true_of }
 import ./src/split { Loss, Outgoings, Split, split_sales }
 
 // The office's records of one trip.
@@ -209,18 +205,28 @@ export fn settle(trip: Trip, agreement: Agreement, brought: Loss) -> Settlement 
       and min(result.split.crew.left, result.carried.crew) == 0
   }
 
+  // Most of these steps can refuse the trip, so their order decides which of several mistakes is
+  // named. NOTES.md lists them in this order.
   owner_portion = portion(agreement.owner_percent)
   recovery_portion = portion(agreement.recovery_percent)
   lots = price_lots(trip.lots, trip.corrections)
   sales = total_value(lots)
   costs = total_costs(trip.expenses, agreement.cost_rules)
-  days = days_of_catch(trip, lots)
+  days_with_lots = catch_by_day(lots, trip.logbook)
+
+  check_crew_list(trip.crew)
+  check_someone_aboard(trip.crew, days_with_lots)
   check_charges(trip.crew)
+
   common_outgoings = Outgoings(costs.common, brought.common)
   crew_outgoings = Outgoings(costs.crew, brought.crew)
-
   split = split_sales(sales, common_outgoings, crew_outgoings, owner_portion, recovery_portion)
   bonus = agreement.skipper_bonus.earned_on(split.common.left)
+
+  // A mistake in a loss or the bonus is named before one in a minimum, so this check comes later.
+  check_minimums(trip.crew)
+
+  days = in_order(days_with_lots)
   crew = crew_slips(trip.crew, days, split.crew.left, bonus)
   owner = owner_slip(split, costs.owner, crew)
   expenses = costs.common + costs.crew + costs.owner
@@ -235,48 +241,4 @@ fn portion(percent: Percent) -> Portion { Portion.of(percent) else fail Problem.
 fn Bonus.earned_on(self, net: Amount) -> Amount {
   if @threshold < 0 { fail Problem.negative_threshold }
   portion_of(max(net - @threshold, 0), portion(@percent))
-}
-
-// Returns the days of catch in order, and fails unless the crew has someone to share each of them.
-fn days_of_catch(trip: Trip, sales: [Sale]) -> List<CatchDay> {
-  proved require sales.sum(sale => sale.value) <= max_amount
-  proved require sales.size == trip.lots.size
-    and every i, lot in trip.lots { is_sale_of(sales[i], lot, trip.corrections) }
-  claim succeeds == can_be_shared(trip)
-  claim if fails problem {
-    is_true_of_catch(problem, trip) or is_true_of_crew(problem, trip.crew) or problem is :too_large
-  }
-
-  claim if succeeds { are_days_of(result, trip.lots, trip.logbook) }
-  claim if succeeds {
-    result.sum(caught => caught.value) == sales.sum(sale => sale.value)
-  }
-
-  claim if succeeds {
-    every caught in result {
-      is_value_of(caught.day, caught.value.units, sales, trip.logbook)
-    }
-  }
-
-  claim if succeeds {
-    every caught in result { has_sharer(trip.crew, caught.day) }
-  }
-
-  catches = catch_by_day(sales, trip.logbook)
-  prove every caught in catches {
-    any lot in trip.lots {
-      lot.id == caught.first_lot and draws_on(caught.day, lot.caught_on, lot.mixed, trip.logbook)
-    }
-  }
-
-  prove every lot in trip.lots {
-    every day: Day {
-      if draws_on(day, lot.caught_on, lot.mixed, trip.logbook) {
-        any caught in catches { caught.day == day }
-      }
-    }
-  }
-
-  check_crew(trip.crew, catches)
-  in_order(catches)
 }

@@ -3,10 +3,8 @@
 part proofs/crew_slips
 
 import ../crewshare { Bonus, CrewSlip }
-import ./crew {
-  Member, are_charges_valid, differ_only_in_charges, has_sharer, is_minimum_valid, is_true_of_crew,
-  minimum_of,
-}
+import ./crew { Member, differ_only_in_charges, has_sharer, is_minimum_valid, minimum_of }
+import ./crew_checks { are_charges_valid }
 import ./days { CatchDay }
 import ./legs {
   catch_aboard, caught_with, is_fair_part, legs_ignore_charges, legs_of, share_out, spec_legs_of,
@@ -26,32 +24,25 @@ pub fn crew_slips(
   proved require every member in crew { member.shares >= 0 }
   proved require every caught in days { has_sharer(crew, caught.day) }
   proved require are_charges_valid(crew)
-  claim succeeds == every member in crew { is_minimum_valid(member) }
-  claim if fails problem { is_true_of_crew(problem, crew) or problem is :too_large }
-  claim if succeeds {
-    result.sum(slip => slip.guarantee).units <= crew.sum(member => minimum_of(member))
-  }
+  proved require every member in crew { is_minimum_valid(member) }
+  claim result.sum(slip => slip.guarantee).units <= crew.sum(member => minimum_of(member))
 
-  claim if succeeds { are_slips_for(result, crew, days) }
-  claim if succeeds {
-    every slip in result { is_in_proportion(slip, pool, days) }
-  }
+  claim are_slips_for(result, crew, days)
+  claim every slip in result { is_in_proportion(slip, pool, days) }
 
-  claim if succeeds { are_shares_fair(result, pool, crew, days) }
-  claim if succeeds { nobody_is_passed_over(result, crew, days) }
-  claim if succeeds { result.sum(slip => slip.share) == pool }
-  claim if succeeds {
-    result.sum(slip => slip.payout) + result.sum(slip => slip.charges_taken)
-      == pool + result.sum(slip => slip.bonus) + result.sum(slip => slip.guarantee)
-  }
+  claim are_shares_fair(result, pool, crew, days)
+  claim nobody_is_passed_over(result, crew, days)
+  claim result.sum(slip => slip.share) == pool
+  claim result.sum(slip => slip.payout) + result.sum(slip => slip.charges_taken)
+    == pool + result.sum(slip => slip.bonus) + result.sum(slip => slip.guarantee)
 
-  claim if succeeds { are_bonuses_fair(result, skipper_bonus.units, crew, days) }
-  claim if succeeds { is_bonus_paid(result, skipper_bonus.units, crew, days) }
-  claim if succeeds { result.sum(slip => slip.bonus) <= skipper_bonus }
-  claim if succeeds { result.sum(slip => slip.charges_taken) <= max_amount }
+  claim are_bonuses_fair(result, skipper_bonus.units, crew, days)
+  claim is_bonus_paid(result, skipper_bonus.units, crew, days)
+  claim result.sum(slip => slip.bonus) <= skipper_bonus
+  claim result.sum(slip => slip.charges_taken) <= max_amount
 
   // This is only for the lemma in proofs/crew_slips.stet.
-  claim if succeeds { are_cut_from_legs(result, crew, days, pool, skipper_bonus) }
+  claim are_cut_from_legs(result, crew, days, pool, skipper_bonus)
 
   legs = legs_of(days, crew)
   shares = share_out(pool, legs, crew.map(member => member.shares))
@@ -60,7 +51,6 @@ pub fn crew_slips(
 
   var slips = List<CrewSlip>()
   for i, member in crew {
-    invariant every earlier in crew[..i] { is_minimum_valid(earlier) }
     invariant slips.sum(slip => slip.guarantee).units
       <= crew[..i].sum(earlier => minimum_of(earlier))
     invariant slips.sum(slip => slip.charges_taken)

@@ -3,7 +3,8 @@
 
 import ../crewshare { Agreement, Trip }
 import ./auction { Day, Lot, are_lots_valid, is_true_of_lots, worth_of }
-import ./crew { are_charges_valid, is_crew_valid, is_minimum_valid, is_true_of_crew }
+import ./crew { is_minimum_valid }
+import ./crew_checks { are_charges_valid, is_crew_valid, is_true_of_crew }
 import ./days { draws_on, has_days, is_true_of_mix }
 import ./expenses { are_expenses_valid, assigned_to, is_true_of_costs }
 import ./logbook { is_logbook_valid }
@@ -26,7 +27,7 @@ pub spec fn are_figures_valid(trip: Trip, agreement: Agreement, brought: Loss) -
 }
 
 // Whether the crew and the logbook make sense, and each lot has its days and someone to share them.
-pub spec fn can_be_shared(trip: Trip) -> Bool {
+spec fn can_be_shared(trip: Trip) -> Bool {
   is_crew_valid(trip.crew)
     and is_logbook_valid(trip.logbook)
     and every lot in trip.lots { has_days(lot.mixed, trip.logbook) and is_manned(lot, trip) }
@@ -76,7 +77,7 @@ pub spec fn is_true_of(problem: Problem, trip: Trip, agreement: Agreement, broug
   }
 }
 
-pub spec fn is_true_of_catch(problem: Problem, trip: Trip) -> Bool {
+spec fn is_true_of_catch(problem: Problem, trip: Trip) -> Bool {
   match problem {
     :nobody_aboard(id) => any lot in trip.lots { lot.id == id and not is_manned(lot, trip) }
     :backward_span(_) | :nothing_logged(_) => any lot in trip.lots {
