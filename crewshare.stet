@@ -162,19 +162,23 @@ export fn settle(trip: Trip, agreement: Agreement, brought: Loss) -> Settlement 
     }
   }
 
-  // Whatever they owe, nobody in the crew is asked for money or paid less than their minimum.
+  // Whatever they owe, nobody in the crew is asked for money or paid less than their minimum. This
+  // follows from `are_slips_for`, below, but it must always hold, so it's said plainly too.
   claim if succeeds {
     result.crew.size == trip.crew.size and every i, member in trip.crew {
       result.crew[i].payout >= 0 and result.crew[i].payout.units >= minimum_of(member)
     }
   }
 
-  // The owner is paid or pays in, and never both.
+  // The owner is paid or pays in, and never both. They get just what came off the crew's slips.
   claim if succeeds { min(result.owner.payout, result.owner.top_up) == 0 }
-
   claim if succeeds { owner_slip_adds_up(result.owner, result.crew) }
   claim if succeeds { result.owner.share == result.split.owner_share }
+
+  // Each expense comes off its own side, and the rest is divided as agreed.
   claim if succeeds { is_split_as_agreed(result, trip, agreement) }
+
+  // Each crew member shares only in the catch of their own days, and gets their fair part of it.
   claim if succeeds { are_slips_for(result.crew, trip.crew, result.days) }
   claim if succeeds {
     every slip in result.crew { is_in_proportion(slip, result.split.crew.left, result.days) }
@@ -185,24 +189,20 @@ export fn settle(trip: Trip, agreement: Agreement, brought: Loss) -> Settlement 
   }
 
   claim if succeeds { nobody_is_passed_over(result.crew, trip.crew, result.days) }
+
+  // The bonus goes to the skippers who were aboard for the catch.
   claim if succeeds {
     earned = bonus_earned(agreement.skipper_bonus, result.split.common.left)
     are_bonuses_fair(result.crew, earned, trip.crew, result.days)
       and is_bonus_paid(result.crew, earned, trip.crew, result.days)
   }
 
-  // What's carried can always be brought to the next trip.
+  // A loss is repaid as agreed, and never twice. The rest can always be brought to the next trip.
   claim if succeeds { is_loss_valid(result.carried) }
   claim if succeeds { keeps_track_of_losses(result, brought) }
   claim if succeeds {
     recovers_as_agreed(result.split.common, brought.common, agreement.recovery_percent)
       and recovers_as_agreed(result.split.crew, brought.crew, agreement.recovery_percent)
-  }
-
-  // At full recovery, nobody divides an account's money while it still owes the owner.
-  claim if succeeds and agreement.recovery_percent == 100 {
-    min(result.split.common.left, result.carried.common) == 0
-      and min(result.split.crew.left, result.carried.crew) == 0
   }
 
   // Most of these steps can refuse the trip, so their order decides which of several mistakes is

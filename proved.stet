@@ -3,7 +3,7 @@
 import ./crewshare { Agreement, Trip, earnings_ignore_charges, settle }
 import ./src/crew { Member, differ_only_in_charges }
 import ./src/expenses {
-  CostRule, Expense, Side, are_expenses_valid, assigned_to, has_one_side_each,
+  CostRule, Expense, Side, are_expenses_valid, assigned_to, has_one_side_each, total_costs,
 }
 import ./src/logbook { LogEntry }
 import ./src/money { max_amount }
@@ -59,6 +59,12 @@ pub proof fn owner_expenses_never_get_a_trip_refused(
   leaving_out_the_owners(other_expenses, agreement, :crew)
   if settle(trip, agreement, brought) succeeds {
     prove are_expenses_valid(other_expenses, agreement.cost_rules)
+
+    // Only the owner's total differs, and no later step is refused because of that.
+    prove total_costs(trip.expenses, agreement.cost_rules) returns one
+      and total_costs(other_expenses, agreement.cost_rules) returns other
+      and one.common == other.common
+      and one.crew == other.crew
   }
 }
 

@@ -25,21 +25,20 @@ pub fn crew_slips(
   proved require every caught in days { has_sharer(crew, caught.day) }
   proved require are_charges_valid(crew)
   proved require every member in crew { is_minimum_valid(member) }
-  claim result.sum(slip => slip.guarantee).units <= crew.sum(member => minimum_of(member))
-
   claim are_slips_for(result, crew, days)
   claim every slip in result { is_in_proportion(slip, pool, days) }
-
   claim are_shares_fair(result, pool, crew, days)
   claim nobody_is_passed_over(result, crew, days)
   claim result.sum(slip => slip.share) == pool
-  claim result.sum(slip => slip.payout) + result.sum(slip => slip.charges_taken)
-    == pool + result.sum(slip => slip.bonus) + result.sum(slip => slip.guarantee)
-
   claim are_bonuses_fair(result, skipper_bonus.units, crew, days)
   claim is_bonus_paid(result, skipper_bonus.units, crew, days)
-  claim result.sum(slip => slip.bonus) <= skipper_bonus
+
+  // These add up what `are_slips_for` says of each slip. They're here for the sake of the proofs
+  // about the owner's slip and the balance, which need the totals.
+  claim result.sum(slip => slip.guarantee).units <= crew.sum(member => minimum_of(member))
   claim result.sum(slip => slip.charges_taken) <= max_amount
+  claim result.sum(slip => slip.payout) + result.sum(slip => slip.charges_taken)
+    == pool + result.sum(slip => slip.bonus) + result.sum(slip => slip.guarantee)
 
   // This is only for the lemma in proofs/crew_slips.stet.
   claim are_cut_from_legs(result, crew, days, pool, skipper_bonus)

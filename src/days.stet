@@ -4,7 +4,8 @@ part proofs/days
 
 import ./auction { Day, Lot, Mix, Sale }
 import ./logbook {
-  LogEntry, entries_for, is_logbook_valid, is_tallied, logged_for, logged_on, tally,
+  LogEntry, entries_for, is_logbook_valid, is_tallied, is_true_of_logbook, logged_for, logged_on,
+  tally,
 }
 import ./money { Amount, max_amount, part_down, part_up, split }
 import ./problem { LotId, Problem }
@@ -117,12 +118,9 @@ pub fn catch_by_day(sales: [Sale], logbook: [LogEntry]) -> List<CatchDayWithLot>
   claim succeeds
     == (is_logbook_valid(logbook) and every sale in sales { has_days(sale.mixed, logbook) })
   claim if fails problem {
-    match problem {
-      :negative_entry(species) =>
-        logbook.any(entry => entry.species == species and entry.weight < 0)
-      :too_large => true
-      else => sales.any(sale => is_true_of_mix(problem, sale.lot, sale.mixed, logbook))
-    }
+    is_true_of_logbook(problem, logbook)
+      or sales.any(sale => is_true_of_mix(problem, sale.lot, sale.mixed, logbook))
+      or problem is :too_large
   }
 
   claim if succeeds {

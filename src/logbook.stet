@@ -14,6 +14,12 @@ pub spec fn is_logbook_valid(logbook: [LogEntry]) -> Bool {
     and logbook.sum(entry => entry.weight.units) <= 1_000_000_000_000_000_000
 }
 
+// Whether a problem names a species that really has a negative entry.
+pub spec fn is_true_of_logbook(problem: Problem, logbook: [LogEntry]) -> Bool {
+  problem is :negative_entry(species)
+    and logbook.any(entry => entry.species == species and entry.weight < 0)
+}
+
 // The grams of a mixed lot's species that were logged in its span.
 pub spec fn logged_for(mix: Mix, logbook: [LogEntry]) -> Int {
   logbook.sum(entry => if covers(mix, entry) { entry.weight.units } else { 0 })
@@ -41,11 +47,7 @@ pub spec fn is_tallied(totals: [LogEntry]) -> Bool {
 pub fn tally(logbook: [LogEntry]) -> List<LogEntry> {
   claim succeeds == is_logbook_valid(logbook)
   claim if fails problem {
-    match problem {
-      :negative_entry(species) =>
-        logbook.any(entry => entry.species == species and entry.weight < 0)
-      else => problem is :too_large
-    }
+    is_true_of_logbook(problem, logbook) or problem is :too_large
   }
 
   claim if succeeds { is_tallied(result) }

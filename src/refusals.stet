@@ -7,7 +7,7 @@ import ./crew { is_minimum_valid }
 import ./crew_checks { are_charges_valid, is_crew_valid, is_true_of_crew }
 import ./days { draws_on, has_days, is_true_of_mix }
 import ./expenses { are_expenses_valid, assigned_to, is_true_of_costs }
-import ./logbook { is_logbook_valid }
+import ./logbook { is_logbook_valid, is_true_of_logbook }
 import ./money { max_amount }
 import ./problem { Problem }
 import ./split { Loss }
@@ -73,6 +73,7 @@ pub spec fn is_true_of(problem: Problem, trip: Trip, agreement: Agreement, broug
     else => is_true_of_lots(problem, trip.lots, trip.corrections)
       or is_true_of_costs(problem, trip.expenses, agreement.cost_rules)
       or is_true_of_crew(problem, trip.crew)
+      or is_true_of_logbook(problem, trip.logbook)
       or is_true_of_catch(problem, trip)
   }
 }
@@ -82,9 +83,6 @@ spec fn is_true_of_catch(problem: Problem, trip: Trip) -> Bool {
     :nobody_aboard(id) => any lot in trip.lots { lot.id == id and not is_manned(lot, trip) }
     :backward_span(_) | :nothing_logged(_) => any lot in trip.lots {
       is_true_of_mix(problem, lot.id, lot.mixed, trip.logbook)
-    }
-    :negative_entry(species) => any entry in trip.logbook {
-      entry.species == species and entry.weight < 0
     }
     else => false
   }
