@@ -137,11 +137,16 @@ fn check_lot_ids(lots: [Lot], corrections: [Correction]) {
   }
 }
 
+// A list holds at most 2^56 corrections, each of at most 2^63 grams, so no sum of them reaches
+// this. Nothing is refused by it. It only shows the prover that a weight can be added without
+// overflow.
+const change_bound: i128 = 1 << 120
+
 // Adds up each lot's corrections. The sums are wide so that their order can't matter.
 fn grams_changed(corrections: [Correction]) -> Map<LotId, i128> {
   claim never panics
   claim every lot: LotId { (result.get(lot) else 0) == net_change(corrections, lot) }
-  claim every _, change in result { -(1 << 120) <= change <= 1 << 120 }
+  claim every _, change in result { -change_bound <= change <= change_bound }
 
   var changes = Map<LotId, i128>()
   for at, correction in corrections {
@@ -154,7 +159,7 @@ fn grams_changed(corrections: [Correction]) -> Map<LotId, i128> {
 }
 
 fn price_lot(lot: Lot, change_in_grams: i128) -> Sale {
-  proved require -(1 << 120) <= change_in_grams <= 1 << 120
+  proved require -change_bound <= change_in_grams <= change_bound
   claim never panics
   claim succeeds == can_be_priced(lot, change_in_grams)
 

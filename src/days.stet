@@ -62,7 +62,6 @@ pub spec fn is_true_of_mix(problem: Problem, lot: LotId, mixed: Mix?, logbook: [
 // divided once among their days by weight. Each of those divisions may be rounded either way, so
 // this leaves open only which days get a mixed lot's odd cents.
 pub spec fn is_value_of(day: Day, value: Int, sales: [Sale], logbook: [LogEntry]) -> Bool {
-  opaque
   origins_of(sales).sum(origin => least_part(day, origin, value_from(origin, sales), logbook))
     <= value
     <= origins_of(sales).sum(origin => most_part(day, origin, value_from(origin, sales), logbook))

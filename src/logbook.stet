@@ -9,6 +9,8 @@ pub data LogEntry { day: Day, species: Species, weight: Kilograms }
 // The limit on all of a logbook's entries together.
 const max_logged: Kilograms = 1_000_000_000_000_000
 
+// The limit is written out, as NOTES.md gives it in grams. If this used `max_logged`, a slip in
+// that constant would change the claims along with the code, and they'd still be proved.
 pub spec fn is_logbook_valid(logbook: [LogEntry]) -> Bool {
   (every entry in logbook { entry.weight >= 0 })
     and logbook.sum(entry => entry.weight.units) <= 1_000_000_000_000_000_000

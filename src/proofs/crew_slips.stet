@@ -12,7 +12,6 @@ spec fn are_cut_from_legs(
   pool: Amount,
   bonus: Amount,
 ) -> Bool {
-  opaque
   legs = legs_of(days, crew)
   slips.map(slip => slip.share) == share_out(pool, legs, crew.map(member => member.shares))
     and slips.map(slip => slip.bonus)

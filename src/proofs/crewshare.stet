@@ -22,9 +22,6 @@ pub proof fn earnings_ignore_charges(
       prove one.split == other.split
       prove one.days == other.days
       if agreement.skipper_bonus.earned_on(one.split.common.left) returns bonus {
-        // Both trips' slips were made from the same days, pool and bonus.
-        prove one.crew == crew_slips(trip.crew, one.days, one.split.crew.left, bonus)
-        prove other.crew == crew_slips(other_crew, one.days, one.split.crew.left, bonus)
         cuts_ignore_charges(
           one.crew, other.crew, trip.crew, other_crew, one.days, one.split.crew.left, bonus,
         )
