@@ -40,7 +40,7 @@ README.md says how a trip is settled. These are the smaller rules that it leaves
 
 ### Rounding
 - A lot's value is rounded to the nearest cent, and half a cent goes up. The owner's share, the bonus and the limit on recovery are rounded down.
-- Whenever money is divided, an odd cent goes to the part that lost the most by rounding. A tie goes to the earlier day, the earlier leg, or the crew member who's listed first.
+- The crew's money is rounded for each leg, and not for each lot. Whenever money is divided, an odd cent goes to the part that lost the most by rounding. A tie goes to the earlier day, the earlier leg, or the crew member who's listed first.
 - Odd cents aren't evened out, so two hands with the same shares and days can end a cent apart for each leg. And one more cent to divide can cost someone a cent, even if it came from moving an expense to the owner: shares of 6, 6 and 2 divide 10 cents as 4, 4 and 2, but 11 as 5, 5 and 1.
 
 ### Refusals
