@@ -35,9 +35,6 @@ pub proof fn cuts_ignore_charges(
   claim have_same_earnings(slips, other_slips)
 
   legs_ignore_charges(days, crew, other_crew)
-  prove crew.map(member => member.shares) == other_crew.map(member => member.shares)
-  prove crew.map(member => if member.is_skipper { 1 } else { 0 })
-    == other_crew.map(member => if member.is_skipper { 1 } else { 0 })
 }
 
 pub spec fn have_same_earnings(slips: [CrewSlip], other: [CrewSlip]) -> Bool {
